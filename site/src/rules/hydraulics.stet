@@ -1,0 +1,101 @@
+// Works out how fast the pumps drive the loop, and whether the water can fall everywhere else.
+// Heights are in centimeters above the floor.
+import ./search { last_passing }
+
+pub const max_flow = 2_500_000
+
+// A flow is in tenths of a cubic meter an hour.
+pub type Flow = Int where 0 <= it <= max_flow
+pub type Height = Int where -1000 <= it <= 1000
+pub type Head = Int where 0 <= it <= 10_000
+
+// A bank of pumps gives `free_flow` with nothing to lift, and stalls at `shutoff`. Between the two,
+// its lift falls with the square of the flow.
+pub data Pump { free_flow: Flow, shutoff: Head }
+
+// Water leaves a station at `level`, and has to arrive `head` above that to get through it.
+pub data Station { level: Height, head: Head = 0, pump: Pump? = none }
+
+pub type Bore = Int where 50 <= it <= 2000, "Enter a whole number from 50 to 2,000."
+pub type LossFactor = Decimal(1) where 0.1 <= it <= 50, "Enter 0.1 to 50, with at most one decimal."
+
+// Every pipe has the same bore, in millimeters, and loses `loss_factor` velocity heads.
+pub data Pipework { bore: Bore, loss_factor: LossFactor }
+
+// What happens between a station and the next. Each number is a height.
+pub type Leg =
+  | falls(spare: Int)
+  | pumped(lift: Int)
+  | uphill(short_by: Int)
+  | backs_up(short_by: Int)
+  | stalls(lift: Int)
+
+pub fn Leg.carries_water(self) -> Bool { self is :falls(_) | :pumped(_) }
+
+// `pumped_flow` is what the pumps would deliver. The water only goes round if every leg carries it.
+pub data Profile { pumped_flow: Flow, legs: List<Leg> }
+
+pub fn Profile.circulates(self) -> Bool {
+  @pumped_flow > 0 and @legs.all(leg => leg.carries_water())
+}
+
+// The head that one pipe loses, rounded up. This is K·v²/2g, with the units folded into 638.
+pub fn Pipework.friction(self, flow: Flow) -> Int {
+  claim result >= 0 and (result > 0) == (flow > 0)
+
+  area = @bore * @bore
+  (638 * @loss_factor.units * (flow * flow)).ceil_div(area * area)
+}
+
+fn Pump.delivers(self, flow: Flow, lift: Int) -> Bool {
+  if flow > @free_flow or lift > @shutoff { return false }
+  full = @free_flow * @free_flow
+  lift <= 0 or lift * full <= @shutoff * (full - flow * flow)
+}
+
+// How far the next station's inlet is above this one's water. The last station feeds the first.
+pub fn rise_after(stations: [Station], at: Size) -> Int {
+  require at < stations.size
+
+  next = stations[if at + 1 < stations.size { at + 1 } else { 0 }]
+  next.level + next.head - stations[at].level
+}
+
+fn leg_after(stations: [Station], at: Size, pipework: Pipework, flow: Flow) -> Leg {
+  require at < stations.size
+
+  rise = rise_after(stations, at)
+  lift = rise + pipework.friction(flow)
+  if stations[at].pump is some(pump) {
+    return if pump.delivers(1, rise + pipework.friction(1)) { :pumped(lift) } else { :stalls(lift) }
+  }
+
+  if rise > 0 { :uphill(lift) } else if lift > 0 { :backs_up(lift) } else { :falls(-lift) }
+}
+
+// The flow that the pumps at one station could deliver, or none if it has no pumps.
+pub fn reach(stations: [Station], at: Size, pipework: Pipework) -> Flow? {
+  require at < stations.size
+
+  pump = try stations[at].pump
+  rise = rise_after(stations, at)
+  last_passing(0, pump.free_flow, flow => pump.delivers(flow, rise + pipework.friction(flow)))
+}
+
+// The weakest pumps set the flow, and any others are throttled to match.
+pub fn profile(stations: [Station], pipework: Pipework) -> Profile {
+  claim result.legs.size == stations.size
+
+  // Water never runs uphill without a pump, or higher than its pump can lift.
+  claim if result.circulates() {
+    every at, here in stations {
+      next = stations[(at + 1) % stations.size]
+      next.level + next.head < here.level + (here.pump?.shutoff else 0)
+    }
+  }
+
+  reaches = List.filled_by(stations.size, at => reach(stations, at, pipework))
+  flow = reaches.filter_map(it => it).min() else 0
+  legs = List.filled_by(stations.size, at => leg_after(stations, at, pipework, flow))
+  Profile { pumped_flow: flow, legs }
+}
