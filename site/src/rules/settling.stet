@@ -1,0 +1,96 @@
+// Finds where a substance settles, which is where a lap of the loop leaves it exactly as it was.
+import ./search { last_passing }
+import ./treatment { Concentration, Reading, Step, ceiling, pass_narrows }
+
+// What water that starts at `start` holds once it has been through these steps.
+spec fn carried(steps: [Step], start: Concentration) -> Concentration {
+  last = steps.last() else return start
+  last.pass(carried(steps[..steps.size - 1], start)).after
+}
+
+spec fn is_steady(steps: [Step], start: Concentration) -> Bool {
+  carried(steps, start) == start
+    and every at, step in steps { step.pass(carried(steps[..at], start)).inside < ceiling }
+}
+
+proof fn lap_narrows(steps: [Step], weak: Concentration, strong: Concentration) {
+  require weak <= strong
+  claim 0 <= carried(steps, strong) - carried(steps, weak) <= strong - weak
+
+  if steps.last() is some(last) {
+    earlier = steps[..steps.size - 1]
+    lap_narrows(earlier, weak, strong)
+    pass_narrows(last, carried(earlier, weak), carried(earlier, strong))
+  }
+}
+
+fn lap(steps: [Step], start: Concentration) -> Concentration {
+  claim result == carried(steps, start)
+
+  var level = start
+  for at, step in steps {
+    invariant level == carried(steps[..at], start)
+
+    level = step.pass(level).after
+  }
+
+  level
+}
+
+fn readings_from(steps: [Step], start: Concentration) -> List<Reading> {
+  claim result.size == steps.size
+  claim every at, reading in result { reading == steps[at].pass(carried(steps[..at], start)) }
+
+  List.filled_by(steps.size, at => steps[at].pass(lap(steps[..at], start)))
+}
+
+// Clean water gains on each lap until it gets here. That can take millions of laps, so search.
+fn lowest_unchanged(steps: [Step]) -> Concentration {
+  claim carried(steps, result) == result
+  claim every lower: Concentration {
+    if lower < result { carried(steps, lower) > lower }
+  }
+
+  found: Concentration =
+    last_passing(0, ceiling, start => start == 0 or lap(steps, start - 1) >= start)
+  prove every lower: Concentration {
+    if lower < found { carried(steps, lower) > lower }
+  } by {
+    if lower < found { lap_narrows(steps, lower, found - 1) }
+  }
+
+  prove if found > 0 { carried(steps, found) >= found } by { lap_narrows(steps, found - 1, found) }
+  found
+}
+
+// Gives a reading for each step, or none if the loop can't settle.
+pub fn settle(steps: [Step]) -> List<Reading>? {
+  // Each stage works on just what the one before it gave out, all the way round.
+  claim if result is some(readings) {
+    readings.size == steps.size and every at, reading in readings {
+      reading == steps[at].pass(reading.before)
+        and reading.inside < ceiling
+        and reading.after == readings[if at + 1 < readings.size { at + 1 } else { 0 }].before
+    }
+  }
+
+  // It only gives up if there's no steady state to find.
+  claim if result is none {
+    every start: Concentration { not is_steady(steps, start) }
+  }
+
+  lowest = lowest_unchanged(steps)
+  found = readings_from(steps, lowest)
+  if found.find_where(reading => reading.inside == ceiling) is some(full) {
+    prove every start: Concentration { not is_steady(steps, start) } by {
+      if start >= lowest {
+        lap_narrows(steps[..full], lowest, start)
+        pass_narrows(steps[full], carried(steps[..full], lowest), carried(steps[..full], start))
+      }
+    }
+
+    return none
+  }
+
+  found
+}

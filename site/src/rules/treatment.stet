@@ -1,0 +1,77 @@
+// What one stage does to one substance in the water that passes it.
+import ./hydraulics { Flow }
+
+// Concentrations are whole nanograms a liter, so that "settled" can mean exactly unchanged.
+pub const per_milligram = 1_000_000
+
+// Nothing is followed past 10,000 mg/L. A substance that gets there counts as never settling.
+pub const ceiling = 10_000 * per_milligram
+
+pub type Concentration = Int where 0 <= it <= ceiling
+pub type Change = Int where -ceiling <= it <= ceiling
+pub type Percent = Int where 0 <= it <= 100, "Enter a whole number from 0 to 100."
+
+// A stage closes `pull` percent of the gap to `target`, by no more than `most`, and then adds
+// `change`. A filter pulls toward zero, an aerator pulls toward saturation, and fish only add or
+// use.
+pub data Effect {
+  pull: Percent = 0,
+  target: Concentration = 0,
+  most: Concentration = ceiling,
+  change: Change = 0,
+}
+
+// Of the loop's `flow`, only `through` gets the effect. The rest takes the bypass.
+pub data Step { effect: Effect, through: Flow, flow: Flow } where 1 <= through <= flow
+
+// The water that reaches a stage, that comes out of it, and that goes on once the bypass has
+// merged.
+pub data Reading { before: Concentration, inside: Concentration, after: Concentration }
+
+// Mixes `part` measures of `a` with enough of `b` to make `whole`. It rounds up, so that a trace of
+// waste is never rounded away.
+fn blend(a: Concentration, b: Concentration, part: Flow, whole: Flow) -> Concentration {
+  require part <= whole and whole >= 1
+  claim min(a, b) <= result <= max(a, b)
+
+  b + ((a - b) * part).ceil_div(whole)
+}
+
+fn Effect.on(self, before: Concentration) -> Concentration {
+  pulled = blend(@target, before, @pull, 100).clamp(before - @most, before + @most)
+  (pulled + @change).clamp(0, ceiling)
+}
+
+pub fn Step.pass(self, before: Concentration) -> Reading {
+  inside = @effect.on(before)
+  Reading { before, inside, after: blend(inside, before, @through, @flow) }
+}
+
+// Whether the stage would do more, if it weren't for its daily rating.
+pub fn Effect.is_flat_out(self, before: Concentration) -> Bool {
+  (blend(@target, before, @pull, 100) - before).abs() > @most
+}
+
+proof fn blend_narrows(
+  a: Concentration,
+  b: Concentration,
+  more_a: Concentration,
+  more_b: Concentration,
+  part: Flow,
+  whole: Flow,
+) {
+  require part <= whole and whole >= 1
+  require 0 <= more_a - a <= more_b - b
+  claim 0 <= blend(more_a, more_b, part, whole) - blend(a, b, part, whole) <= more_b - b
+}
+
+// Stronger water leaves a stage at least as strong, but the stage never widens the difference.
+pub proof fn pass_narrows(step: Step, weak: Concentration, strong: Concentration) {
+  require weak <= strong
+  claim step.pass(weak).inside <= step.pass(strong).inside
+  claim 0 <= step.pass(strong).after - step.pass(weak).after <= strong - weak
+
+  effect = step.effect
+  blend_narrows(effect.target, weak, effect.target, strong, effect.pull, 100)
+  blend_narrows(effect.on(weak), weak, effect.on(strong), strong, step.through, step.flow)
+}
