@@ -1,5 +1,6 @@
 // Works out how fast the pumps drive the loop, and whether the water can fall everywhere else.
 // Heights are in centimeters above the floor.
+import json { Json }
 import ./search { last_passing }
 
 pub const max_flow = 2_500_000
@@ -20,7 +21,7 @@ pub type Bore = Int where 50 <= it <= 2000, "Enter a whole number from 50 to 2,0
 pub type LossFactor = Decimal(1) where 0.1 <= it <= 50, "Enter 0.1 to 50, with at most one decimal."
 
 // Every pipe has the same bore, in millimeters, and loses `loss_factor` velocity heads.
-pub data Pipework { bore: Bore, loss_factor: LossFactor }
+pub data Pipework is Json { bore: Bore, loss_factor: LossFactor }
 
 // What happens between a station and the next. Each number is a height.
 pub type Leg =

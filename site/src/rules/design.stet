@@ -1,0 +1,106 @@
+// Everything that the manager has entered.
+import json { Json }
+import ./hydraulics { Pipework, Profile, Pump, Station, max_flow, profile }
+import ./junctions { Intake }
+import ./parts { OxygenLevel, Part }
+
+pub const max_fish = 1_000_000
+pub const max_parts = 9
+
+pub type FishCount = Int where 1 <= it <= max_fish, "Enter a whole number from 1 to 1,000,000."
+pub type Weight = Decimal(2) where 0.01 <= it <= 200, "Enter 0.01 to 200, with up to two decimals."
+pub type FeedRate = Decimal(2) where 0.01 <= it <= 10, "Enter 0.01 to 10, with up to two decimals."
+pub type Grams = Int where 0 <= it <= 2000, "Enter a whole number from 0 to 2,000."
+pub type Ratio = Decimal(2) where 0 <= it <= 10, "Enter 0 to 10, with up to two decimals."
+
+pub type WasteLimit = Decimal(2)
+  where 0.01 <= it <= 1000, "Enter 0.01 to 1,000, with up to two decimals."
+
+pub type Density = Int where 1 <= it <= 500, "Enter a whole number from 1 to 500."
+
+// Feed is in grams a day. The most is what the largest stock that can be entered would eat.
+pub const max_feed = 20_000_000_000
+pub type Feed = Int where 0 <= it <= max_feed
+
+// Each fish weighs `weight` kg, and eats `feed_rate` percent of that a day.
+pub data Stock is Json { fish: FishCount, weight: Weight, feed_rate: FeedRate }
+
+pub data Biology is Json {
+  // The grams that the fish use or give off for each kg of feed.
+  oxygen: Grams = 350,
+  ammonia: Grams = 35,
+  solids: Grams = 250,
+  // The grams of oxygen that bacteria use for each gram of ammonia.
+  bacteria_oxygen: Ratio = 4.57,
+  // The oxygen in water that's saturated with air, in mg/L.
+  saturation: OxygenLevel = 9.1,
+}
+
+// These are in mg/L, apart from the density, which is in kg/m³.
+pub data Limits is Json {
+  oxygen: OxygenLevel = 6.5,
+  filter_oxygen: OxygenLevel = 3,
+  ammonia: WasteLimit = 1.2,
+  solids: WasteLimit = 15,
+  nitrate: WasteLimit = 100,
+  density: Density = 80,
+}
+
+// The parts in the order that water meets them. The tanks come first, and only there.
+pub type Loop = List<Part> where is_loop(it)
+
+fn is_loop(parts: [Part]) -> Bool {
+  1 <= parts.size <= max_parts
+    and parts[0].model.kind == :tanks
+    and parts[1..].all(part => part.model.kind != :tanks)
+    and parts.all(part => parts.count(other => other.id == part.id) == 1)
+}
+
+pub data Design is Json {
+  parts: Loop,
+  stock: Stock,
+  pipework: Pipework,
+  biology: Biology = Biology {},
+  limits: Limits = Limits {},
+}
+
+// What this many fish eat, rounded up to a gram.
+pub fn Stock.feed_for(self, fish: FishCount) -> Feed {
+  claim (result - 1) * 1000 < fish * @weight.units * @feed_rate.units <= result * 1000
+
+  (fish * @weight.units * @feed_rate.units).ceil_div(1000)
+}
+
+// The water in all the tanks, in liters.
+pub fn Design.tank_liters(self) -> Int {
+  tanks = @parts[0]
+  tanks.units * tanks.figures.volume.units * 100
+}
+
+pub fn intake_of(part: Part) -> Intake {
+  if part.model.kind is :tanks | :pump { return Intake { rated_flow: max_flow } }
+  Intake {
+    rated_flow: part.units * part.figures.flow.units,
+    is_exchange: part.model.kind == :exchange,
+  }
+}
+
+pub fn station_of(part: Part) -> Station {
+  claim result.level == part.level.units
+  claim (result.pump is not none) == (part.model.kind == :pump)
+
+  (level, head) = (part.level.units, part.figures.head.units)
+  if part.model.kind != :pump { return Station { level, head } }
+  Station { level, pump: Pump { free_flow: part.units * part.figures.flow.units, shutoff: head } }
+}
+
+pub fn Design.profile(self) -> Profile {
+  // In a loop that runs, every part but a pump stands higher than the one that it feeds.
+  claim if result.circulates() {
+    every at, part in @parts {
+      part.model.kind == :pump or @parts[(at + 1) % @parts.size].level < part.level
+    }
+  }
+
+  profile(@parts.map(station_of), @pipework)
+}
