@@ -2,18 +2,18 @@
 import json { Json }
 import ./hydraulics { Pipework, Profile, Pump, Station, max_flow, profile }
 import ./junctions { Intake }
-import ./parts { OxygenLevel, Part }
+import ./parts { Hundredths, OxygenLevel, Part }
 
 pub const max_fish = 1_000_000
 pub const max_parts = 9
 
 pub type FishCount = Int where 1 <= it <= max_fish, "Enter a whole number from 1 to 1,000,000."
-pub type Weight = Decimal(2) where 0.01 <= it <= 200, "Enter 0.01 to 200, with up to two decimals."
-pub type FeedRate = Decimal(2) where 0.01 <= it <= 10, "Enter 0.01 to 10, with up to two decimals."
+pub type Weight = Hundredths where 0.01 <= it <= 200, "Enter 0.01 to 200, with up to two decimals."
+pub type FeedRate = Hundredths where 0.01 <= it <= 10, "Enter 0.01 to 10, with up to two decimals."
 pub type Grams = Int where 0 <= it <= 2000, "Enter a whole number from 0 to 2,000."
-pub type Ratio = Decimal(2) where 0 <= it <= 10, "Enter 0 to 10, with up to two decimals."
+pub type Ratio = Hundredths where 0 <= it <= 10, "Enter 0 to 10, with up to two decimals."
 
-pub type WasteLimit = Decimal(2)
+pub type WasteLimit = Hundredths
   where 0.01 <= it <= 1000, "Enter 0.01 to 1,000, with up to two decimals."
 
 pub type Density = Int where 1 <= it <= 500, "Enter a whole number from 1 to 500."

@@ -1,0 +1,106 @@
+// Follows oxygen and waste round a design's loop.
+import ./design { Biology, Design, Feed, intake_of }
+import ./hydraulics { Flow }
+import ./parts { Hundredths, Part, Tenths }
+import ./settling { settle }
+import ./treatment { Concentration, Effect, Reading, Step, ceiling, per_milligram }
+
+pub table Substance | title: Str {
+  oxygen            | "Oxygen"
+  ammonia           | "Ammonia"
+  solids            | "Solids"
+  nitrate           | "Nitrate"
+}
+
+// How hard the loop is working.
+pub data Load { flow: Flow, feed: Feed } where flow >= 1
+
+// A tenth of a m³/h is 2,400 liters a day.
+const daily_liters = 2400
+
+// What this many milligrams a day add to a flow. Rounding goes against the fish, here and below.
+fn added_by(milligrams: Int, flow: Flow) -> Concentration {
+  min((milligrams * (per_milligram / 100)).ceil_div(flow * (daily_liters / 100)), ceiling)
+}
+
+// The most that a part's daily rating lets it change the water that goes through it.
+fn rated_change(part: Part, through: Flow) -> Concentration {
+  milligrams = part.units * part.figures.rating.units * 10_000
+  min(milligrams * per_milligram / (through * daily_liters), ceiling)
+}
+
+pub fn from_tenths(milligrams: Tenths) -> Int { milligrams.units * (per_milligram / 10) }
+
+pub fn from_hundredths(milligrams: Hundredths) -> Int { milligrams.units * (per_milligram / 100) }
+
+// `nitrified` is the ammonia that a bacterial filter removes, which uses oxygen and makes nitrate.
+fn step_of(
+  part: Part,
+  substance: Substance,
+  biology: Biology,
+  load: Load,
+  nitrified: Concentration,
+) -> Step {
+  through = intake_of(part).share_of(load.flow)
+  saturation = from_tenths(biology.saturation)
+  cleaning = Effect { pull: part.figures.efficiency, most: rated_change(part, through) }
+
+  effect = match (part.model.kind, substance) {
+    (:tanks, :oxygen) => Effect { change: -added_by(load.feed * biology.oxygen, through) }
+    (:tanks, :ammonia) => Effect { change: added_by(load.feed * biology.ammonia, through) }
+    (:tanks, :solids) => Effect { change: added_by(load.feed * biology.solids, through) }
+    (:screen, :solids) | (:biofilter, :ammonia) => cleaning
+    (:biofilter, :nitrate) => Effect { change: nitrified }
+    (:biofilter, :oxygen) => {
+      breathed = min((nitrified * biology.bacteria_oxygen.units).ceil_div(100), ceiling)
+      Effect { pull: part.figures.aeration, target: saturation, change: -breathed }
+    }
+    (:oxygen, :oxygen) if part.model == :air_basin => Effect { ..cleaning, target: saturation }
+    (:oxygen, :oxygen) => Effect { ..cleaning, target: from_tenths(part.figures.oxygen_target) }
+    (:exchange, :oxygen) => Effect { pull: 100, target: saturation }
+    (:exchange, _) => Effect { pull: 100 }
+    else => Effect {}
+  }
+
+  Step { effect, through, flow: load.flow }
+}
+
+// The ammonia that each part turns into nitrate. If ammonia never settles, the filters run flat
+// out.
+fn nitrified_by_each(design: Design, load: Load) -> List<Concentration> {
+  steps = design.parts.map(part => step_of(part, :ammonia, design.biology, load, 0))
+  readings = settle(steps) else steps.map(step => step.pass(ceiling))
+  List.filled_by(steps.size, at => {
+    if design.parts[at].model.kind == :biofilter {
+      readings[at].before - readings[at].inside
+    } else {
+      0
+    }
+  })
+}
+
+pub fn steps_for(design: Design, load: Load, substance: Substance) -> List<Step> {
+  claim result.size == design.parts.size
+
+  count = design.parts.size
+  nitrified: List<Concentration> = if substance is :oxygen | :nitrate {
+    nitrified_by_each(design, load)
+  } else {
+    List.filled(count, 0)
+  }
+
+  List.filled_by(
+    count,
+    at => step_of(design.parts[at], substance, design.biology, load, nitrified[at]),
+  )
+}
+
+// A reading for each part, or none if the waste keeps building up or the oxygen runs out.
+pub fn settled(design: Design, load: Load, substance: Substance) -> List<Reading>? {
+  claim if result is some(readings) { readings.size == design.parts.size }
+  claim result is none or result == settle(steps_for(design, load, substance))
+
+  found = try settle(steps_for(design, load, substance))
+  if substance == :oxygen and found.any(reading => reading.inside == 0) { return none }
+  found
+}
