@@ -1,0 +1,86 @@
+// Holds the water and the stock to the limits that were entered.
+import ./design { Design, FishCount }
+import ./treatment { Reading }
+import ./water { Load, Substance, from_hundredths, from_tenths, settled }
+
+// The limits on the water, which all depend on how much is fed. Density is the only other.
+pub table Limit | substance: Substance | title: Str {
+  oxygen        | :oxygen              | "Tank oxygen"
+  filter_oxygen | :oxygen              | "Filter oxygen"
+  ammonia       | :ammonia             | "Ammonia"
+  solids        | :solids              | "Solids"
+  nitrate       | :nitrate             | "Nitrate"
+}
+
+pub fn Limit.bound(self, design: Design) -> Int {
+  match self {
+    :oxygen => from_tenths(design.limits.oxygen)
+    :filter_oxygen => from_tenths(design.limits.filter_oxygen)
+    :ammonia => from_hundredths(design.limits.ammonia)
+    :solids => from_hundredths(design.limits.solids)
+    :nitrate => from_hundredths(design.limits.nitrate)
+  }
+}
+
+// Whether the limit is on the water in this stage. The tanks are well mixed, so the fish live in
+// the same water that leaves them.
+pub fn Limit.applies_at(self, design: Design, at: Size) -> Bool {
+  require at < design.parts.size
+
+  if self == :filter_oxygen { design.parts[at].model.kind == :biofilter } else { at == 0 }
+}
+
+pub fn Limit.allows(self, design: Design, reading: Reading) -> Bool {
+  if @substance == :oxygen {
+    reading.inside >= @bound(design)
+  } else {
+    reading.inside <= @bound(design)
+  }
+}
+
+pub fn Limit.is_met(self, design: Design, load: Load) -> Bool {
+  claim result
+    == (settled(design, load, @substance) is some(all)
+      and every at in 0..all.size { not @applies_at(design, at) or @allows(design, all[at]) })
+
+  readings = settled(design, load, @substance) else return false
+  for at, reading in readings {
+    if @applies_at(design, at) and not @allows(design, reading) { return false }
+  }
+
+  true
+}
+
+// The most fish that the tanks hold at the density limit.
+pub fn room_for(design: Design) -> Size {
+  design.limits.density * design.tank_liters() / (design.stock.weight.units * 10)
+}
+
+pub fn meets_limits(design: Design, fish: FishCount) -> Bool {
+  claim result == is_safe(design, fish)
+
+  profile = design.profile()
+  if not profile.circulates() or fish > room_for(design) { return false }
+  load = Load { flow: profile.pumped_flow, feed: design.stock.feed_for(fish) }
+  Limit.all.all(limit => limit.is_met(design, load))
+}
+
+// What it means to meet every entered limit, spelled out without the code above.
+pub spec fn is_safe(design: Design, fish: FishCount) -> Bool {
+  if not design.profile().circulates() { return false }
+  load = Load { flow: design.profile().pumped_flow, feed: design.stock.feed_for(fish) }
+  oxygen = settled(design, load, :oxygen) else return false
+  ammonia = settled(design, load, :ammonia) else return false
+  solids = settled(design, load, :solids) else return false
+  nitrate = settled(design, load, :nitrate) else return false
+  (limits, tanks) = (design.limits, design.parts[0])
+
+  fish * design.stock.weight.units <= limits.density * tanks.units * tanks.figures.volume.units * 10
+    and oxygen[0].inside >= limits.oxygen.units * 100_000
+    and ammonia[0].inside <= limits.ammonia.units * 10_000
+    and solids[0].inside <= limits.solids.units * 10_000
+    and nitrate[0].inside <= limits.nitrate.units * 10_000
+    and every at, part in design.parts {
+      part.model.kind != :biofilter or oxygen[at].inside >= limits.filter_oxygen.units * 100_000
+    }
+}
