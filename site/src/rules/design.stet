@@ -7,16 +7,15 @@ import ./parts { Hundredths, OxygenLevel, Part }
 pub const max_fish = 1_000_000
 pub const max_parts = 9
 
-pub type FishCount = Int where 1 <= it <= max_fish, "Enter a whole number from 1 to 1,000,000."
-pub type Weight = Hundredths where 0.01 <= it <= 200, "Enter 0.01 to 200, with up to two decimals."
-pub type FeedRate = Hundredths where 0.01 <= it <= 10, "Enter 0.01 to 10, with up to two decimals."
-pub type Grams = Int where 0 <= it <= 2000, "Enter a whole number from 0 to 2,000."
-pub type Ratio = Hundredths where 0 <= it <= 10, "Enter 0 to 10, with up to two decimals."
+pub type FishCount = Int where 1 <= it <= max_fish
+pub type Weight = Hundredths where 0.01 <= it <= 200
+pub type FeedRate = Hundredths where 0.01 <= it <= 10
+pub type Grams = Int where 0 <= it <= 2000
+pub type Ratio = Hundredths where 0 <= it <= 10
 
-pub type WasteLimit = Hundredths
-  where 0.01 <= it <= 1000, "Enter 0.01 to 1,000, with up to two decimals."
+pub type WasteLimit = Hundredths where 0.01 <= it <= 1000
 
-pub type Density = Int where 1 <= it <= 500, "Enter a whole number from 1 to 500."
+pub type Density = Int where 1 <= it <= 500
 
 // Feed is in grams a day. The most is what the largest stock that can be entered would eat.
 pub const max_feed = 20_000_000_000

@@ -17,8 +17,8 @@ pub data Pump { free_flow: Flow, shutoff: Head }
 // Water leaves a station at `level`, and has to arrive `head` above that to get through it.
 pub data Station { level: Height, head: Head = 0, pump: Pump? = none }
 
-pub type Bore = Int where 50 <= it <= 2000, "Enter a whole number from 50 to 2,000."
-pub type LossFactor = Decimal(1) where 0.1 <= it <= 50, "Enter 0.1 to 50, with at most one decimal."
+pub type Bore = Int where 50 <= it <= 2000
+pub type LossFactor = Decimal(1) where 0.1 <= it <= 50
 
 // Every pipe has the same bore, in millimeters, and loses `loss_factor` velocity heads.
 pub data Pipework is Json { bore: Bore, loss_factor: LossFactor }

@@ -33,20 +33,19 @@ pub Model is Json
 pub type Tenths = Decimal(1)
 pub type Hundredths = Decimal(2)
 
-pub type Units = Int where 1 <= it <= 50, "Enter a whole number from 1 to 50."
-pub type WaterLevel = Hundredths where -10 <= it <= 10, "Enter -10 to 10, with up to two decimals."
-pub type HeadNeeded = Hundredths where 0 <= it <= 100, "Enter 0 to 100, with up to two decimals."
+pub type Units = Int where 1 <= it <= 50
+pub type WaterLevel = Hundredths where -10 <= it <= 10
+pub type HeadNeeded = Hundredths where 0 <= it <= 100
 
-pub type UnitFlow = Tenths where 0.1 <= it <= 5000, "Enter 0.1 to 5,000, with up to one decimal."
+pub type UnitFlow = Tenths where 0.1 <= it <= 5000
 
-pub type Volume = Tenths where 0.1 <= it <= 2000, "Enter 0.1 to 2,000, with up to one decimal."
+pub type Volume = Tenths where 0.1 <= it <= 2000
 
-pub type DailyRating = Hundredths
-  where 0 <= it <= 5000, "Enter 0 to 5,000, with up to two decimals."
+pub type DailyRating = Hundredths where 0 <= it <= 5000
 
-pub type OxygenLevel = Tenths where 0.1 <= it <= 60, "Enter 0.1 to 60, with up to one decimal."
-pub type Power = Hundredths where 0 <= it <= 1000, "Enter 0 to 1,000, with up to two decimals."
-pub type Price = Int where 0 <= it <= 10_000_000, "Enter a whole number up to 10,000,000."
+pub type OxygenLevel = Tenths where 0.1 <= it <= 60
+pub type Power = Hundredths where 0 <= it <= 1000
+pub type Price = Int where 0 <= it <= 10_000_000
 
 // The figures for one unit. Each kind of part uses only some of them.
 pub data Figures is Json {

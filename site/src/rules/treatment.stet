@@ -9,7 +9,7 @@ pub const ceiling = 10_000 * per_milligram
 
 pub type Concentration = Int where 0 <= it <= ceiling
 pub type Change = Int where -ceiling <= it <= ceiling
-pub type Percent = Int where 0 <= it <= 100, "Enter a whole number from 0 to 100."
+pub type Percent = Int where 0 <= it <= 100
 
 // A stage closes `pull` percent of the gap to `target`, by no more than `most`, and then adds
 // `change`. A filter pulls toward zero, an aerator pulls toward saturation, and fish only add or

@@ -1,0 +1,31 @@
+header {
+  display: flex;
+  align-items: center;
+  gap: 10px;
+  padding: 8px 16px;
+  border-bottom: 1px solid var(--border);
+  background: var(--card);
+}
+
+h1 { margin: 0; font-size: 17px; line-height: 1.1 }
+main { display: grid; grid-template-columns: minmax(0, 1fr) }
+.overview { display: grid; grid-template-columns: minmax(0, 1fr); gap: 10px; padding: 16px }
+.hall { overflow: hidden; border: 1px solid var(--border); border-radius: 12px; background: var(--card) }
+aside { padding: 8px 16px 24px; background: var(--card) }
+.form { display: grid; grid-template-columns: minmax(0, 1fr); gap: 18px; padding-top: 14px }
+
+/* On a wide screen the controls scroll by themselves, so the drawing stays in sight. */
+@media screen and (min-width: 900px) {
+  header { position: sticky; top: 0; z-index: 5; height: 52px }
+  main { grid-template: auto 1fr / 350px minmax(0, 1fr) }
+  .overview { padding: 16px 24px 8px }
+
+  aside {
+    position: sticky;
+    top: 52px;
+    grid-area: 1 / 1 / 3;
+    height: calc(100dvh - 52px);
+    overflow-y: auto;
+    border-right: 1px solid var(--border);
+  }
+}

@@ -1,0 +1,13 @@
+// Steps and questions that the page tests share.
+import test_tabs { BrowserTab, css }
+
+pub fn enter(tab: BrowserTab, label: Str, text: Str) {
+  tab.type(label, text)
+  tab.press("enter")
+}
+
+// The verdict, and then each problem.
+pub fn status(tab: BrowserTab) -> List<Text> { tab.texts(css(".verdict strong, .verdict li")) }
+
+// The capacity, the feed cap, the part that sets it and the flow.
+pub fn headlines(tab: BrowserTab) -> List<Text> { tab.texts(css(".summary .amount")) }

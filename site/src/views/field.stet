@@ -1,0 +1,62 @@
+// Fields for numbers, which take their range from the number's own type.
+import json { Json }
+
+type Misfit { reason: Text }
+
+// JSON's reader holds a number to its type's `where`, and says what's wrong in plain words.
+fn read_number<T: Json + Owned>(typed: Str) -> T fails Misfit {
+  (whole, fraction) = typed.trim().cut('.')
+  digits = whole.replace(",", "").replace("−", "-")
+
+  // A comma may only group thousands, so that 1,5 is never taken for 15.
+  if whole.has(',') and digits.to_int()?.with_commas() != whole {
+    fail Misfit { reason: "must use a point for decimals" }
+  }
+
+  spelled = if fraction is some(places) { "{digits}.{places}" } else { digits }
+  number = spelled.to_float() else fail Misfit { reason: "must be a number" }
+  plain = "{number}"
+  json.decode<T>(plain.strip_suffix(".0") else plain) catch e { fail Misfit { reason: "{e}" } }
+}
+
+pub view Field<T: Json + Owned + Copy + Equal>(label: Str, unit: Str, amount: T, on.change: T) {
+  // An entry that was refused stays in the field, with the reason.
+  var refused: (Text, Text)? = none
+
+  task forget_refusal {
+    restart on amount
+
+    @refused = none
+  }
+
+  fn enter(typed: Str) {
+    @refused = none
+    number = read_number<T>(typed) catch misfit {
+      @refused = (typed, misfit.reason)
+      return
+    }
+
+    on.change(number)
+  }
+
+  <label>
+    <span>{label}</span>
+    <span class="input" data-unit={unit}>
+      <input
+        autocomplete="off"
+        aria-invalid={@refused is not none}
+        value={if @refused is some((typed, _)) { typed } else { json.encode(amount) }}
+        on.change={enter(value)}
+      />
+    </span>
+  </label>
+  if @refused is some((_, reason)) {
+    <small class="misfit" role="alert">
+      "This {reason}. The page is still using {json.encode(amount)}."
+    </small>
+  }
+}
+
+pub view Fields(title: Str, children: view()) {
+  <fieldset><legend>{title}</legend> children()</fieldset>
+}

@@ -1,0 +1,12 @@
+import ../rules/parts { WaterLevel }
+
+expect read_number<Int>(" 12,000 ") == 12_000
+expect read_number<WaterLevel>(".5") == 0.5 and read_number<WaterLevel>("−0.10") == -0.1
+
+expect read_number<WaterLevel>(
+  each("1,5", "0,005", "1.2,5", "1.234", "11", "", "NaN", "1e99")
+) fails Misfit { .. }
+
+test "what a field shows reads back the same" (level: WaterLevel) {
+  expect read_number<WaterLevel>(json.encode(level)) == level
+}

@@ -1,0 +1,94 @@
+// The verdict and the main figures, above the drawing.
+import icons { Icon }
+import ../rules/capacity { Verdict }
+import ../rules/design { max_feed, max_fish }
+import ../rules/limits { room_for }
+import ../state
+import ./numbers { decimal, kilograms }
+import ./wording
+
+pub view Summary() {
+  <dl class="summary">
+    <Capacity/>
+    <Feeding/>
+    <Circulation/>
+  </dl>
+}
+
+view Figure(id: HtmlName, title: Str, amount: Str, note: Str) {
+  <div id={id}><dt>{title}</dt><dd class="amount">{amount}</dd><dd class="muted">{note}</dd></div>
+}
+
+view Capacity() {
+  stocked = "You've stocked {state.current.stock.fish.with_commas()}."
+  (amount, note) = match state.most_fish {
+    none => ("None", "Not even one fish meets every limit.")
+    some(fish) if fish == max_fish =>
+      ("{fish.with_commas()} fish", "The page counts no higher. {stocked}")
+    some(fish) if fish == room_for(state.current) =>
+      ("{fish.with_commas()} fish", "Set by tank space. {stocked}")
+    some(fish) => ("{fish.with_commas()} fish", "Set by the feed cap. {stocked}")
+  }
+
+  <Figure id="capacity" title="Capacity" amount={amount} note={note}/>
+}
+
+view Feeding() {
+  stock = state.current.stock
+  fed = "Your fish eat {kilograms(stock.feed_for(stock.fish))} a day."
+
+  if state.feed_limit is some(cap) and cap.feed < max_feed {
+    <Figure id="feed-cap" title="Feed cap" amount="{kilograms(cap.feed)} a day" note={fed}/>
+    <Figure
+      id="culprit"
+      title="Feeding is capped by"
+      amount={wording.culprit(state.current, cap.cause)}
+      note="The {cap.limit.title.lower_ascii()} limit goes first. {wording.reason(cap.cause)}"
+    />
+  } else if state.load is none {
+    <Figure id="feed-cap" title="Feed cap" amount="0 g a day" note={fed}/>
+    <Figure
+      id="culprit"
+      title="Feeding is capped by"
+      amount="No flow"
+      note="The water has to go round first."
+    />
+  } else {
+    <Figure id="feed-cap" title="Feed cap" amount="No cap" note={fed}/>
+    <Figure
+      id="culprit"
+      title="Feeding is capped by"
+      amount="Nothing"
+      note="No amount of feed breaks a limit."
+    />
+  }
+}
+
+view Circulation() {
+  if state.load is some(load) {
+    minutes = F64(state.current.tank_liters()) * 60.0 / F64(load.flow * 100)
+    note = "The tanks turn over every {minutes.to_fixed(0)} min."
+    <Figure id="flow" title="Flow" amount="{decimal(load.flow, 1)} m³/h" note={note}/>
+  } else {
+    <Figure id="flow" title="Flow" amount="Stopped" note="The red pipes show where."/>
+  }
+}
+
+table headline(verdict: Verdict) -> Str {
+  :stopped    => "Failing: the water doesn't go round"
+  :unsettled  => "Failing: the loop can't settle"
+  :over_limit => "Failing: the loop settles outside your limits"
+  :sound      => "The loop settles within every limit"
+}
+
+pub view Status() {
+  <div class="verdict" class.failing={state.outcome != :sound} role="status">
+    <Icon name={if state.outcome == :sound { icons.circle_check } else { icons.triangle_alert }}/>
+    <div>
+      <strong>{headline(state.outcome)}</strong>
+      <ul>
+        for at, problem in wording.problems(state.current) key at { <li>{problem}</li> }
+      </ul>
+    </div>
+  </div>
+}

@@ -1,0 +1,96 @@
+// Puts what the rules found into sentences.
+import ../rules/bottleneck { Cause, treated_by }
+import ../rules/capacity { load_on }
+import ../rules/design { Design }
+import ../rules/limits { Limit, room_for }
+import ../rules/parts { Kind }
+import ../rules/water { Substance, settled }
+import ./numbers { meters }
+
+table noun(kind: Kind) -> Str {
+  :tanks     => "tank"
+  :screen    => "screen"
+  :biofilter => "bacterial filter"
+  :oxygen    => "oxygen equipment"
+  :pump      => "pump"
+  :exchange  => "drain and refill"
+}
+
+table breach(limit: Limit) -> Str {
+  :oxygen        => "Oxygen in the tanks is under your limit."
+  :filter_oxygen => "Oxygen leaving a bacterial filter is under your limit."
+  :ammonia       => "Ammonia in the tanks is over your limit."
+  :solids        => "Solids in the tanks are over your limit."
+  :nitrate       => "Nitrate in the tanks is over your limit."
+}
+
+// A sentence for each thing that's wrong.
+pub fn problems(design: Design) -> List<Text> {
+  load = load_on(design) else return flow_problems(design)
+  unsettled = Substance.all.filter(substance => settled(design, load, substance) is none)
+  var found = unsettled.map(substance => why_unsettled(design, substance))
+  for limit in Limit.all {
+    if not unsettled.has(limit.substance) and not limit.is_met(design, load) {
+      found.push(breach(limit))
+    }
+  }
+
+  if design.stock.fish > room_for(design) {
+    found.push("The tanks are more crowded than your limit.")
+  }
+
+  found
+}
+
+fn why_unsettled(design: Design, substance: Substance) -> Text {
+  kind = treated_by(substance)
+  symptom = match substance {
+    :oxygen => "Oxygen runs out"
+    :solids => "Solids keep building up"
+    else => "{substance.title} keeps building up"
+  }
+
+  is_fitted = design.parts.any(part => part.model.kind == kind)
+  if is_fitted {
+    "{symptom}: the {noun(kind)} can't keep up."
+  } else {
+    "{symptom}: there's no {noun(kind)}."
+  }
+}
+
+fn flow_problems(design: Design) -> List<Text> {
+  if not design.parts.any(part => part.model.kind == :pump) {
+    return ["There's no pump, and water can't fall all the way round a loop."]
+  }
+
+  var found = List<Text>()
+  for at, leg in design.profile().legs {
+    from = design.parts[at].model.title.lower_ascii()
+    to = design.parts[(at + 1) % design.parts.size].model.title.lower_ascii()
+    found.push(match leg {
+      :uphill(short) =>
+        "Water can't run uphill from the {from} to the {to}. It needs {meters(short)} more fall."
+      :backs_up(short) =>
+        "The pipe from the {from} to the {to} backs up. It needs {meters(short)} more fall."
+      :stalls(lift) => "The {from} can't lift water {meters(lift)} to the {to}."
+      else => continue
+    })
+  }
+
+  found
+}
+
+pub fn culprit(design: Design, cause: Cause) -> Text {
+  match cause {
+    :missing(kind) => "No {noun(kind)}"
+    :flat_out(at) | :bypassed(at) | :starved(at) | :too_slow(at) => design.parts[at].model.title
+  }
+}
+
+pub table reason(cause: Cause) -> Str {
+  :missing(_)  => "Add that part to feed more."
+  :flat_out(_) => "This part reaches its daily rating."
+  :bypassed(_) => "Too little of the flow goes through this part."
+  :starved(_)  => "Its bacteria need more oxygen."
+  :too_slow(_) => "The water doesn't go round fast enough."
+}
