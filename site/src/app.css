@@ -11,6 +11,7 @@ h1 { margin: 0; font-size: 17px; line-height: 1.1 }
 main { display: grid; grid-template-columns: minmax(0, 1fr) }
 .overview { display: grid; grid-template-columns: minmax(0, 1fr); gap: 10px; padding: 16px }
 .hall { overflow: hidden; border: 1px solid var(--border); border-radius: 12px; background: var(--card) }
+.hall :global(.zoomable-buttons) { inset: 6px auto auto 56px; scale: 0.8; transform-origin: top left }
 aside { padding: 8px 16px 24px; background: var(--card) }
 .form { display: grid; grid-template-columns: minmax(0, 1fr); gap: 18px; padding-top: 14px }
 

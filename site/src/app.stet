@@ -1,4 +1,5 @@
 import widgets/tabs
+import ./drawing/side_view { SideView }
 import ./views/forms { LimitsForm, StockForm }
 import ./views/summary { Status, Summary }
 
@@ -16,7 +17,7 @@ view Page() {
     <main>
       <section class="overview" aria-label="The loop">
         <Summary/>
-        <div class="hall"><Status/></div>
+        <div class="hall"><SideView/><Status/></div>
       </section>
       <Controls/>
     </main>

@@ -1,0 +1,25 @@
+.side-view { display: block; width: 100%; font-size: 12px; user-select: none }
+.air { fill: light-dark(#f1f8fa, #0f1c22) }
+.ground { fill: light-dark(#e4e1d8, #242620) }
+.rule { stroke: var(--muted-foreground); stroke-opacity: 0.3; stroke-dasharray: 2 5 }
+.rule.floor { stroke-opacity: 0.6; stroke-dasharray: none }
+.stand { fill: none; stroke: var(--muted-foreground); stroke-width: 2; stroke-linejoin: round; opacity: 0.3 }
+.name { fill: var(--foreground); font-weight: 700; text-anchor: middle }
+.note { fill: var(--muted-foreground) }
+.level { text-anchor: middle }
+.again { opacity: 0.45 }
+
+.pipe { --pipe: #2a9cc4; --label: var(--capping) }
+.pipe.pumped { --pipe: #e08a1e }
+.pipe.blocked { --pipe: var(--bad); --label: var(--bad) }
+.pipe path { fill: none; stroke-linejoin: round }
+.pipe text { fill: var(--label); font-weight: 700; text-anchor: middle }
+.bore { stroke: var(--pipe); stroke-width: 8; stroke-linecap: round }
+.blocked .bore { stroke-dasharray: 7 4; stroke-linecap: butt }
+.current { stroke: #fff; stroke-width: 2.5; stroke-linecap: round; stroke-dasharray: 3 11 }
+
+@media (prefers-reduced-motion: no-preference) {
+  .current { animation: run 0.6s linear infinite }
+}
+
+@keyframes run { to { stroke-dashoffset: -14 } }

@@ -1,0 +1,141 @@
+// The side view of the loop.
+import extra/zoomable { Zoomable }
+import ../rules/hydraulics { Leg }
+import ../rules/parts { Part }
+import ../rules/treatment { per_milligram }
+import ../state
+import ../views/numbers { meters }
+import ./layout { Frame, Scale, cone_depth, scene_height, vessel_depth, width }
+import ./vessels { Paints, Vessel }
+
+const caption_height = 44
+
+pub view SideView() {
+  live parts = state.current.parts
+  live scale = Scale.fitting(@parts)
+  live frames = layout.frames(@parts, @scale)
+  live is_running = state.load is not none
+
+  <Zoomable label="Side view of the loop" most={4.0}>
+    <svg class="side-view" viewBox="0 0 {width} {scene_height + caption_height}">
+      <Paints/>
+      <Hall scale={@scale}/>
+      for at, part in @parts {
+        <Stand part={part} frame={@frames[at]} floor={@scale.y(0)}/>
+      }
+      for at, leg in state.profile.legs key at {
+        <Pipe leg={leg} ends={ends_of(@parts, @frames, at)} is_running={@is_running}/>
+      }
+      for at, part in @parts {
+        <g class="stage">
+          <Vessel
+            part={part}
+            frame={@frames[at]}
+            murk={murk_at(at)}
+            fish={fish_to_draw()}
+            is_running={@is_running}
+          />
+          <Caption part={part} x={@frames[at].middle()}/>
+        </g>
+      }
+      <g class="again">
+        <Vessel
+          part={@parts[0]}
+          frame={@frames[@parts.size]}
+          murk={murk_at(0)}
+          fish={0}
+          is_running={@is_running}
+        />
+      </g>
+      <text class="note" x={width - 8} y={scene_height + 18} text-anchor="end">"Back to"</text>
+      <text class="note" x={width - 8} y={scene_height + 34} text-anchor="end">"the tanks"</text>
+    </svg>
+  </Zoomable>
+}
+
+// Water looks muddier the more solids it carries.
+fn murk_at(at: Size) -> Int {
+  if state.load is none { return 0 }
+  solids = state.readings(:solids) else return 70
+  min(solids[at].inside * 2 / per_milligram, 70)
+}
+
+// There's one for each 12 kg/m³.
+fn fish_to_draw() -> Int {
+  stock = state.current.stock
+  (stock.fish * stock.weight.units * 10).ceil_div(state.current.tank_liters() * 12).clamp(1, 9)
+}
+
+view Hall(scale: Scale) {
+  floor = scale.y(0)
+
+  <rect class="air" width={width} height={scene_height}/>
+  <rect class="ground" y={floor} width={width} height={scene_height - floor}/>
+  for meter in scale.ticks() {
+    y = scale.y(meter * 100)
+    <path class="rule" class.floor={meter == 0} d="M0 {y} H{width}"/>
+    <text class="note tick" x="12" y={y - 5}>
+      if meter == 0 { "Floor" } else { "{meter} m" }
+    </text>
+  }
+}
+
+view Stand(part: Part, frame: Frame, floor: Int) {
+  base = frame.surface + if part.model == :oxygen_cone { cone_depth } else { vessel_depth }
+
+  if base < floor {
+    (left, right) = (frame.left + 12, frame.right() - 12)
+    <path class="stand" d="M{left} {base} V{floor} L{right} {base} V{floor} Z"/>
+  }
+}
+
+view Caption(part: Part, x: Int) {
+  <text class="name" x={x} y={scene_height + 18}>{part.model.title}</text>
+  <text class="note level" x={x} y={scene_height + 34}>
+    "{part.units} at {meters(part.level.units)}"
+  </text>
+}
+
+data Ends { x1: Int, y1: Int, x2: Int, y2: Int }
+
+// A pipe joins two walls, except that it reaches the middle of a cone, and starts from that of a
+// pump.
+fn ends_of(parts: [Part], frames: [Frame], at: Size) -> Ends {
+  (from, to) = (frames[at], frames[at + 1])
+  starts_inside = parts[at].model.kind == :pump or parts[at].model == :oxygen_cone
+  ends_inside = parts.get(at + 1)?.model == :oxygen_cone
+  Ends {
+    x1: if starts_inside { from.middle() } else { from.right() },
+    y1: from.surface,
+    x2: if ends_inside { to.middle() } else { to.left },
+    y2: to.inlet,
+  }
+}
+
+view Pipe(leg: Leg, ends: Ends, is_running: Bool) {
+  Ends { x1, y1, x2, y2 } = ends
+  has_pump = leg is :pumped(_) | :stalls(_)
+  route = if has_pump {
+    "M{x1} {y1 + 24} V{min(y1 - 28, y2)} H{x2 - 14} V{y2} H{x2}"
+  } else {
+    "M{x1} {y1} L{x2} {y2}"
+  }
+
+  label = match leg {
+    :falls(_) => ""
+    :pumped(lift) => "{meters(max(lift, 0))} of head"
+    :uphill(_) => "uphill"
+    :backs_up(_) => "backs up"
+    :stalls(_) => "too high"
+  }
+
+  <g class="pipe" class.pumped={has_pump} class.blocked={not leg.carries_water()}>
+    <path class="bore" d={route}/>
+    if is_running { <path class="current" d={route}/> }
+    if not label.is_empty() {
+      <text x={(x1 + x2) / 2} y={min(if has_pump { y1 - 28 } else { y1 }, y2) - 9}>
+        {label}
+      </text>
+    }
+  </g>
+}
