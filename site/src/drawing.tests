@@ -1,4 +1,5 @@
 import test_tabs { css, open_tab }
+import ./steps { enter }
 
 with test_tabs
 
@@ -15,4 +16,30 @@ test "the side view draws each part at its level" {
   // There are 168 pixels from 2.80 m down to −0.10 m, starting at 42. The first pipe falls from
   // 1.50 m to the screen's inlet at 1.20 m.
   expect tab.attribute(css("g.pipe:first-of-type .bore"), "d") == "M238 117 L294 134"
+}
+
+// These figures came from running the same loop lap by lap, in floating point.
+test "each lane has the settled water that leaves each stage" {
+  tab = open_tab("/")
+  expect tab.texts(css(".tint-oxygen .figure")).join(" ") == "6.82 6.82 6.84 5.52 5.52 11.76"
+  expect tab.texts(css(".tint-ammonia .figure")).join(" ") == "0.82 0.82 0.81 0.32 0.32 0.32"
+  expect tab.texts(css(".tint-solids .figure")).join(" ") == "7.0 3.5 3.5 3.5 3.5 3.5"
+  expect tab.texts(css(".tint-nitrate .figure")).join(" ") == "57.5 57.5 57.0 57.5 57.5 57.5"
+
+  // 11.76 mg/L is 24 pixels high, so 6.82 and the limit of 6.5 are 13, and 5.52 is 11.
+  expect tab.attribute(css(".tint-oxygen .area"), "d")
+    == "M84 0 L84 -13 h154 L294 -13 h84 L434 -13 h84 L574 -11 h84 L714 -11 h84 L854 -24 h84 L996 -13 h154 V0"
+  expect tab.attribute(css(".tint-oxygen .bound"), "d") == "M84 -13 h154"
+}
+
+test "a lane marks the stage that breaks a limit, and has no figures if it can't settle" {
+  tab = open_tab("/")
+  tab.click("Limits")
+  enter(tab, "Least filter oxygen mg/L", "6")
+  expect tab.texts(css(".lane .outside")) == ["5.52 ✕"]
+
+  tab.click("Stock")
+  enter(tab, "Number of fish", "100000")
+  expect tab.texts(css(".tint-oxygen .figure, .tint-solids .figure"))
+    == ["Runs out", "Never settles"]
 }

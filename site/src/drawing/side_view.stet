@@ -3,12 +3,15 @@ import extra/zoomable { Zoomable }
 import ../rules/hydraulics { Leg }
 import ../rules/parts { Part }
 import ../rules/treatment { per_milligram }
+import ../rules/water { Substance }
 import ../state
 import ../views/numbers { meters }
+import ./lanes { Lane, lane_height }
 import ./layout { Frame, Scale, cone_depth, scene_height, vessel_depth, width }
 import ./vessels { Paints, Vessel }
 
-const caption_height = 44
+const lanes_top = scene_height + 44
+const height = lanes_top + Substance.all.size * lane_height
 
 pub view SideView() {
   live parts = state.current.parts
@@ -17,7 +20,7 @@ pub view SideView() {
   live is_running = state.load is not none
 
   <Zoomable label="Side view of the loop" most={4.0}>
-    <svg class="side-view" viewBox="0 0 {width} {scene_height + caption_height}">
+    <svg class="side-view" viewBox="0 0 {width} {height}">
       <Paints/>
       <Hall scale={@scale}/>
       for at, part in @parts {
@@ -49,6 +52,9 @@ pub view SideView() {
       </g>
       <text class="note" x={width - 8} y={scene_height + 18} text-anchor="end">"Back to"</text>
       <text class="note" x={width - 8} y={scene_height + 34} text-anchor="end">"the tanks"</text>
+      for at, substance in Substance.all key at {
+        <Lane substance={substance} frames={@frames} top={lanes_top + at * lane_height}/>
+      }
     </svg>
   </Zoomable>
 }
