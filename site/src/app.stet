@@ -1,11 +1,17 @@
 import widgets/tabs
+import widgets/toasts
 import ./drawing/side_view { SideView }
-import ./views/forms { LimitsForm, StockForm }
+import ./state
+import ./views/forms { LimitsForm, PipesForm, StockForm }
+import ./views/part_form { PartForm }
+import ./views/part_list { PartList }
 import ./views/summary { Status, Summary }
 
 table Form | title: Str {
+  parts    | "Parts"
   stock    | "Stock"
   limits   | "Limits"
+  pipes    | "Pipes"
 }
 
 view Page() {
@@ -21,11 +27,12 @@ view Page() {
       </section>
       <Controls/>
     </main>
+    <toasts.ToastList/>
   </div>
 }
 
 view Controls() {
-  var form = Form.stock
+  var form = Form.parts
 
   <aside aria-label="Your design">
     <tabs.Tabs
@@ -39,8 +46,13 @@ view Controls() {
     </tabs.Tabs>
     <tabs.Panel id="forms" class="form">
       match @form {
+        :parts => {
+          <PartList/>
+          <PartForm key={state.selected.id} part={state.selected}/>
+        }
         :stock => <StockForm/>
         :limits => <LimitsForm/>
+        :pipes => <PipesForm/>
       }
     </tabs.Panel>
   </aside>

@@ -1,15 +1,24 @@
 // The design that's being worked on, and what follows from it.
 import storage
+import widgets/toasts
 import ./rules/bottleneck { bottleneck }
 import ./rules/capacity { capacity, load_on, verdict }
 import ./rules/design { Design }
+import ./rules/editing { add_part, set_units, swap_model }
+import ./rules/leveling { leveled }
+import ./rules/parts { Model, Part, Units }
 import ./rules/samples { Sample }
 import ./rules/treatment { Reading }
 import ./rules/water { Substance, settled }
 
 live saved = storage.slot("design", Sample.grow_out.design())
+var selected_id: u8? = none
 
 pub live current: Design = @saved.value
+
+pub live selected: Part =
+  @current.parts.first_where(part => part.id == @selected_id) else @current.parts[0]
+
 pub live profile = @current.profile()
 pub live load = load_on(@current)
 pub live outcome = verdict(@current)
@@ -24,4 +33,50 @@ pub fn change(make_change: fn(edit Design)) {
   var next = copy @saved.value
   make_change(edit next)
   @saved.set(next)
+}
+
+pub fn change_part(id: u8, make_change: fn(edit Part)) {
+  at = position_of(id) else return
+  change(it => make_change(edit it.parts[at]))
+}
+
+fn position_of(id: u8) -> Size? { @saved.value.parts.find_where(part => part.id == id) }
+
+pub fn select(id: u8) { @selected_id = id }
+
+pub fn add(model: Model) {
+  change_and_level(it => @selected_id = add_part(edit it, model))
+}
+
+pub fn swap(id: u8, model: Model) {
+  at = position_of(id) else return
+  change_and_level(it => swap_model(edit it, at, model))
+}
+
+pub fn add_units(id: u8, count: Int) {
+  at = position_of(id) else return
+  units = Units.of(@saved.value.parts[at].units + count) else return
+  change_and_level(it => set_units(edit it, at, units))
+}
+
+pub fn remove(id: u8) { change(it => it.parts.retain(part => part.id != id)) }
+
+// Makes a change that may move other parts up or down, and says so if it did.
+fn change_and_level(make_change: fn(edit Design)) {
+  before = copy @saved.value.parts
+  change(make_change)
+  if @saved.value.parts.any(now => before.any(was => was.id == now.id and was.level != now.level)) {
+    toasts.show("The levels were set again, so that the water still falls.")
+  }
+}
+
+pub fn set_levels() {
+  match leveled(@saved.value) {
+    none => toasts.show(
+      "No levels were found that work. Try a stronger pump or wider pipes.",
+      kind: :warning,
+    )
+    some(mended) if mended == @saved.value => toasts.show("The levels are already set.")
+    some(mended) => change(it => it = mended)
+  }
 }

@@ -1,5 +1,5 @@
 // Steps and questions that the page tests share.
-import test_tabs { BrowserTab, css }
+import test_tabs { BrowserTab, css, role }
 
 pub fn enter(tab: BrowserTab, label: Str, text: Str) {
   tab.type(label, text)
@@ -11,3 +11,12 @@ pub fn status(tab: BrowserTab) -> List<Text> { tab.texts(css(".verdict strong, .
 
 // The capacity, the feed cap, the part that sets it and the flow.
 pub fn headlines(tab: BrowserTab) -> List<Text> { tab.texts(css(".summary .amount")) }
+
+pub fn drawn_parts(tab: BrowserTab) -> Text { tab.texts(css(".stage .name")).join(", ") }
+
+pub fn drawn_levels(tab: BrowserTab) -> List<Text> { tab.texts(css(".stage .level")) }
+
+pub fn add_part(tab: BrowserTab, title: Str) {
+  tab.click("Add a part")
+  tab.click(role(:menuitem, title))
+}

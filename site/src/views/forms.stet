@@ -107,3 +107,23 @@ pub view LimitsForm() {
     "Ammonia is total ammonia nitrogen, and nitrate is counted as nitrogen too."
   </small>
 }
+
+pub view PipesForm() {
+  <Fields title="Each pipe between two parts">
+    <Field
+      label="Bore"
+      unit="mm"
+      amount={state.current.pipework.bore}
+      on.change={state.change(it => it.pipework.bore = value)}
+    />
+    <Field
+      label="Loss factor"
+      unit="K"
+      amount={state.current.pipework.loss_factor}
+      on.change={state.change(it => it.pipework.loss_factor = value)}
+    />
+  </Fields>
+  <small class="muted">
+    "A pipe loses K × v² / 2g to friction, so narrow pipes need more fall. K covers the length, the bends and both ends."
+  </small>
+}

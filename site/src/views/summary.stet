@@ -2,6 +2,7 @@
 import icons { Icon }
 import ../rules/capacity { Verdict }
 import ../rules/design { max_feed, max_fish }
+import ../rules/leveling { leveled }
 import ../rules/limits { room_for }
 import ../state
 import ./numbers { decimal, kilograms }
@@ -90,5 +91,8 @@ pub view Status() {
         for at, problem in wording.problems(state.current) key at { <li>{problem}</li> }
       </ul>
     </div>
+    if state.outcome == :stopped and leveled(state.current) is not none {
+      <button class="small" on.click={state.set_levels()}>"Mend the levels"</button>
+    }
   </div>
 }

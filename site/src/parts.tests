@@ -1,0 +1,122 @@
+import test_tabs { css, open_tab }
+import ./steps { add_part, drawn_levels, drawn_parts, enter, headlines, status }
+
+with test_tabs
+
+test "a second cone passes the cap on to the next part" {
+  tab = open_tab("/")
+  expect tab.is_disabled("One fewer oxygen cone")
+  tab.click("One more oxygen cone")
+  expect headlines(tab) == ["1,760 fish", "88.0 kg a day", "High-lift pump", "177.3 m³/h"]
+}
+
+test "a part that's set too high stops the loop until the levels are mended" {
+  tab = open_tab("/")
+  tab.click("Drum screen")
+  enter(tab, "Water level m", "1.6")
+
+  // Its inlet is at 1.80 m, which is 0.30 above the tanks, and friction takes 0.16.
+  expect status(tab) == [
+    "Failing: the water doesn't go round",
+    "Water can't run uphill from the round tank to the drum screen. It needs 0.46 m more fall.",
+  ]
+  expect headlines(tab) == ["None", "0 g a day", "No flow", "Stopped"]
+  expect tab.texts(css(".pipe.blocked")) == ["uphill"] and tab.count(css(".current")) == 0
+
+  tab.click("Mend the levels")
+  expect status(tab) == ["The loop settles within every limit"]
+  expect tab.value("Water level m") == "1.10"
+  tab.click("Set levels")
+  expect tab.is_visible("The levels are already set.")
+}
+
+test "narrow pipes back up" {
+  tab = open_tab("/")
+  tab.click("Pipes")
+  enter(tab, "Bore mm", "200")
+  expect tab.texts(css(".pipe.blocked")) == ["backs up", "backs up", "backs up"]
+}
+
+test "a low-lift pump can't feed a cone" {
+  tab = open_tab("/")
+  tab.click("High-lift pump")
+  tab.type("Type", "Low-lift pump")
+  expect status(tab)[1..] == ["The low-lift pump can't lift water 7.10 m to the oxygen cone."]
+  tab.click("Set levels")
+  expect tab.is_visible("No levels were found that work. Try a stronger pump or wider pipes.")
+}
+
+test "the loop stops without its pump, and runs again with a new one" {
+  tab = open_tab("/")
+  before = drawn_parts(tab)
+  tab.click("High-lift pump")
+  tab.click("Remove this part")
+  expect status(tab)[1..] == ["There's no pump, and water can't fall all the way round a loop."]
+
+  add_part(tab, "High-lift pump")
+  tab.click("One more high-lift pump")
+  expect drawn_parts(tab) == before
+
+  // The new levels leave 6.57 m of head, and 240 × √(1 − 6.57 / 16) is 184.25.
+  expect tab.is_visible("6.57 m of head") and headlines(tab)[3] == "184.2 m³/h"
+}
+
+test "without a drain, nitrate never settles" {
+  tab = open_tab("/")
+  tab.click("Drain and refill")
+  tab.click("Remove this part")
+  expect status(tab)
+    == ["Failing: the loop can't settle", "Nitrate keeps building up: there's no drain and refill."]
+  expect headlines(tab)[..3] == ["None", "0 g a day", "No drain and refill"]
+}
+
+test "a new part is selected, and the others make room for it, until the loop is full" {
+  tab = open_tab("/")
+  add_part(tab, "Bow screen")
+  expect drawn_levels(tab)[..3] == ["4 at 1.50 m", "1 at 0.70 m", "1 at 0.30 m"]
+  expect tab.is_visible("The levels were set again, so that the water still falls.")
+  expect tab.value("Solids caught per pass %") == "30"
+
+  for _ in 0..2 { add_part(tab, "Air basin") }
+
+  expect tab.is_disabled("The loop is full")
+}
+
+test "a part can be moved along the loop" {
+  tab = open_tab("/")
+  tab.press_in(css(".parts li:first-child > button"), "space")
+  tab.press("down")
+  tab.press("space")
+  expect drawn_parts(tab).starts_with("Round tank, Drain and refill, Drum screen, Moving bed")
+}
+
+test "an entry belongs to the part that it was typed for" {
+  tab = open_tab("/")
+  typed = each("7000", "dear")
+  tab.type("Price €", typed)
+  tab.click("Drum screen")
+  expect tab.value("Price €") == "14000" and tab.count(css(".misfit")) == 0
+  tab.click("Round tank")
+  expect tab.value("Price €") == if typed == "7000" { "7000" } else { "6500" }
+}
+
+test "each field changes its own figure, and no other" {
+  tab = open_tab("/")
+  (screen, names) = each(
+    ("Stock", "Oxygen used g|Ammonia nitrogen made g|Solids made g"),
+    ("Stock", "Oxygen at air saturation mg/L|Oxygen to convert ammonia g/g"),
+    ("Limits", "Least oxygen mg/L|Most ammonia mg/L|Most solids mg/L|Most nitrate mg/L"),
+    ("Pipes", "Bore mm|Loss factor K"),
+    ("Round tank", "Volume m³|Head needed at inlet m|Power kW|Price €"),
+    ("Moving bed", "Ammonia used per pass %|Most ammonia a day kg|Aeration per pass %"),
+    ("Oxygen cone", "Most flow m³/h|Oxygen it aims for mg/L"),
+  )
+  tab.click(screen)
+  fields = names.split('|').list()
+  var expected = fields.map(field => tab.value(field))
+  for at, field in fields {
+    expected[at] = "{expected[at].first_bytes(expected[at].size - 1)}9"
+    enter(tab, field, expected[at])
+    expect fields.map(it => tab.value(it)) == expected
+  }
+}

@@ -1,0 +1,41 @@
+import ./farms { Farm }
+import ./samples { Sample }
+
+fn levels(design: Design?) -> List<Int>? { (try design).parts.map(part => Int(part.level.units)) }
+
+test "leveling steps down from the tanks to the pump, and back up from them" {
+  // A fall of 15 cm is less than the friction, so each pipe gets 20.
+  expect levels(leveled(Sample.grow_out.design())) == some([150, 110, 90, 60, 40, 180])
+}
+
+test "no levels can mend a loop with no pump, or one that's too weak" {
+  var design = Sample.grow_out.design()
+  swap_model(edit design, 4, :low_lift_pump)
+  expect design.parts[4].figures.head == 4 and leveled(design) is none
+  design.parts.retain(part => part.id != 4)
+  expect leveled(design) is none
+}
+
+test "leveling changes nothing but the levels after the tanks" (farm: Farm) {
+  design = farm.design()
+  var mended = leveled(design) else panic("a farm can be leveled")
+  for at in 1..design.parts.size { mended.parts[at].level = design.parts[at].level }
+
+  expect mended == design
+}
+
+test "any part can be added to the grow-out hall, and it still runs" {
+  var design = Sample.grow_out.design()
+  expect add_part(edit design, each(Model.all.filter(model => model.kind != :tanks))) == 6
+  expect design.profile().circulates()
+}
+
+test "parts go where they're usually fitted, until the loop is full" {
+  var design = Sample.grow_out.design()
+  for model in [Model.air_basin, Model.fixed_bed, Model.bow_screen] {
+    _ = add_part(edit design, model)
+  }
+
+  expect design.parts.map(part => part.id) == [0, 8, 1, 2, 3, 7, 4, 6, 5]
+  expect add_part(edit design, :oxygen_box) is none and design.parts.size == 9
+}

@@ -1,0 +1,40 @@
+// Sets the parts at heights that let the water fall, with little to spare.
+import ./design { Design, station_of }
+import ./parts { WaterLevel }
+
+// Gives the same design at levels where it runs, or none if none were found. The tanks stay put.
+pub fn leveled(design: Design) -> Design? {
+  claim if result is some(found) { found.profile().circulates() }
+
+  // Friction depends on the flow, which depends on the levels. So try steeper pipes until one
+  // works.
+  for fall in 10..=300 by 5 {
+    if stepped_down(design, fall) is some(attempt) and attempt.profile().circulates() {
+      return attempt
+    }
+  }
+
+  none
+}
+
+// Gives each gravity pipe this fall, working away from the tanks in both directions.
+fn stepped_down(take design: Design, fall: Int) -> Design? {
+  count = design.parts.size
+  first_pump = try design.parts.find_where(part => part.model.kind == :pump)
+  for at in 1..=first_pump {
+    level = design.parts[at - 1].level.units - fall - station_of(design.parts[at]).head
+    design.parts[at].level = try level_at(level)
+  }
+
+  for at in reverse first_pump + 1..count {
+    if design.parts[at].model.kind == :pump { continue }
+    next = station_of(design.parts[(at + 1) % count])
+    design.parts[at].level = try level_at(next.level + next.head + fall)
+  }
+
+  design
+}
+
+pub fn level_at(centimeters: Int) -> WaterLevel? {
+  WaterLevel.of(parts.Hundredths.units(centimeters))
+}
