@@ -14,6 +14,8 @@ table Form | title: Str {
   pipes    | "Pipes"
 }
 
+var form = Form.parts
+
 view Page() {
   <div class="app">
     <header>
@@ -23,7 +25,7 @@ view Page() {
     <main>
       <section class="overview" aria-label="The loop">
         <Summary/>
-        <div class="hall"><SideView/><Status/></div>
+        <div class="hall"><Status/><SideView on.pick={@form = :parts}/></div>
       </section>
       <Controls/>
     </main>
@@ -32,8 +34,6 @@ view Page() {
 }
 
 view Controls() {
-  var form = Form.parts
-
   <aside aria-label="Your design">
     <tabs.Tabs
       id="forms"

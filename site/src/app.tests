@@ -8,7 +8,7 @@ test "the page opens on a loop that works" {
   expect status(tab) == ["The loop settles within every limit"]
   expect headlines(tab) == ["1,235 fish", "61.7 kg a day", "Oxygen cone", "177.3 m³/h"]
   expect tab.texts(css(".summary .muted")) == [
-    "Set by the feed cap. You've stocked 1,200.",
+    "Set by the feed cap. You have 1,200.",
     "Your fish eat 60.0 kg a day.",
     "The tank oxygen limit goes first. Too little of the flow goes through this part.",
     "The tanks turn over every 41 min.",
@@ -18,7 +18,9 @@ test "the page opens on a loop that works" {
 test "the stated capacity passes, and one more fish doesn't" {
   tab = open_tab("/")
   tab.click("Stock")
+  expect tab.is_visible("It could take 35 more fish.")
   enter(tab, "Number of fish", "1235")
+  expect tab.is_visible("It's stocked to capacity.")
   expect status(tab) == ["The loop settles within every limit"]
   enter(tab, "Number of fish", "1236")
   expect status(tab)
@@ -42,7 +44,7 @@ test "a tight density limit sets the capacity, and leaves the feed cap alone" {
   tab.click("Limits")
   enter(tab, "Highest density kg/m³", "30")
   expect headlines(tab)[..2] == ["720 fish", "61.7 kg a day"]
-  expect tab.is_visible("Set by tank space. You've stocked 1,200.")
+  expect tab.is_visible("Set by tank space. You have 1,200.")
   expect status(tab)[1..] == ["The tanks are more crowded than your limit."]
 }
 

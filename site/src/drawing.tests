@@ -1,5 +1,5 @@
-import test_tabs { css, open_tab }
-import ./steps { enter }
+import test_tabs { BrowserTab, css, open_tab, wait }
+import ./steps { drawn_levels, enter }
 
 with test_tabs
 
@@ -42,4 +42,42 @@ test "a lane marks the stage that breaks a limit, and has no figures if it can't
   enter(tab, "Number of fish", "100000")
   expect tab.texts(css(".tint-oxygen .figure, .tint-solids .figure"))
     == ["Runs out", "Never settles"]
+}
+
+test "the part that caps feeding is tagged" {
+  tab = open_tab("/")
+  expect tab.texts(css(".stage:has(.cap-tag) .name")) == ["Oxygen cone"]
+}
+
+test "clicking a part in the picture opens its figures" {
+  tab = open_tab("/")
+  tab.click("Limits")
+  tab.click(css(".stage .name", text: "Moving bed"))
+  expect tab.value("Water level m") == "0.30" and drawn_levels(tab)[3] == "2 at 0.30 m"
+}
+
+// Takes hold of the tanks, and pulls them down by half a meter, which is 29 of the picture's units.
+fn pull_tanks_down(tab: BrowserTab) {
+  picture = css("#side-view")
+  tab.point_at(picture, 160.0, 140.0)
+  tab.pointer_down()
+  tab.point_at(picture, 160.0, 169.0)
+  wait(100ms)
+  expect drawn_levels(tab)[0] == "4 at 1.00 m" and tab.texts(css(".pipe.blocked")) == ["uphill"]
+}
+
+test "a part that's dragged stays where it's dropped" {
+  tab = open_tab("/")
+  pull_tanks_down(tab)
+  tab.pointer_up()
+  tab.reload()
+  expect drawn_levels(tab)[0] == "4 at 1.00 m"
+}
+
+test "Escape puts back a part that's being dragged" {
+  tab = open_tab("/")
+  pull_tanks_down(tab)
+  tab.press("escape")
+  tab.pointer_up()
+  expect drawn_levels(tab)[0] == "4 at 1.50 m"
 }

@@ -6,7 +6,7 @@ import ./rules/capacity { capacity, load_on, verdict }
 import ./rules/design { Design }
 import ./rules/editing { add_part, set_units, swap_model }
 import ./rules/leveling { leveled }
-import ./rules/parts { Model, Part, Units }
+import ./rules/parts { Model, Part, Units, WaterLevel }
 import ./rules/samples { Sample }
 import ./rules/treatment { Reading }
 import ./rules/water { Substance, settled }
@@ -14,7 +14,11 @@ import ./rules/water { Substance, settled }
 live saved = storage.slot("design", Sample.grow_out.design())
 var selected_id: u8? = none
 
-pub live current: Design = @saved.value
+// While a part is being dragged, the page shows the design as it would be if that were dropped.
+var dragged: (u8, WaterLevel)? = none
+
+pub live at_rest: Design = @saved.value
+pub live current: Design = with_level(@at_rest, @dragged)
 
 pub live selected: Part =
   @current.parts.first_where(part => part.id == @selected_id) else @current.parts[0]
@@ -41,6 +45,21 @@ pub fn change_part(id: u8, make_change: fn(edit Part)) {
 }
 
 fn position_of(id: u8) -> Size? { @saved.value.parts.find_where(part => part.id == id) }
+
+fn with_level(take design: Design, moved: (u8, WaterLevel)?) -> Design {
+  (id, level) = moved else return design
+  if design.parts.find_where(part => part.id == id) is some(at) { design.parts[at].level = level }
+  design
+}
+
+pub fn drag_to(id: u8, level: WaterLevel) { @dragged = (id, level) }
+
+pub fn cancel_drag() { @dragged = none }
+
+pub fn drop() {
+  (id, level) = @dragged.take() else return
+  change_part(id, it => it.level = level)
+}
 
 pub fn select(id: u8) { @selected_id = id }
 

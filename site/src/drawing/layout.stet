@@ -1,6 +1,6 @@
 // Where things go in the side view. Heights are to scale, but widths and depths aren't.
 import ../rules/design { station_of }
-import ../rules/parts { Part }
+import ../rules/parts { Hundredths, Part, WaterLevel }
 
 pub const width = 1040
 pub const left_margin = 84
@@ -28,6 +28,13 @@ pub fn Scale.fitting(parts: [Part]) -> Scale {
 
 pub fn Scale.y(self, height: Int) -> Int {
   top_margin + (@high - height) * level_room / (@high - @low)
+}
+
+// The level that's this far up the picture from another, to the nearest 5 cm. It stays in view.
+pub fn Scale.raise(self, level: Int, distance: Int) -> WaterLevel {
+  span = @high - @low
+  moved = (level + distance * span / level_room).clamp(@low - span / 5, @high + span / 5)
+  Hundredths.units(((moved + 2).floor_div(5) * 5).clamp(-1000, 1000))
 }
 
 // The whole meters to mark, thinned out so that they never crowd.

@@ -7,6 +7,13 @@
 .name { fill: var(--foreground); font-weight: 700; text-anchor: middle }
 .note { fill: var(--muted-foreground) }
 .level { text-anchor: middle }
+.stage { cursor: ns-resize }
+.column { fill: var(--primary-text); opacity: 0 }
+.stage:hover .column { opacity: 0.04 }
+.stage.selected .column { opacity: 0.09 }
+.selected .name { fill: var(--primary-text) }
+.cap-tag rect { fill: var(--capping) }
+.cap-tag text { fill: var(--card); font-size: 11px; font-weight: 700; text-anchor: middle }
 .again { opacity: 0.45 }
 
 .pipe { --pipe: #2a9cc4; --label: var(--capping) }
@@ -17,6 +24,14 @@
 .bore { stroke: var(--pipe); stroke-width: 8; stroke-linecap: round }
 .blocked .bore { stroke-dasharray: 7 4; stroke-linecap: butt }
 .current { stroke: #fff; stroke-width: 2.5; stroke-linecap: round; stroke-dasharray: 3 11 }
+
+.key { display: flex; flex-wrap: wrap; gap: 2px 16px; margin: 0; padding: 7px 12px; font-size: 12px }
+.key span::before { content: ""; display: inline-block; width: 18px; margin-right: 6px; vertical-align: middle; border-top: var(--line) }
+.key em { margin-left: auto }
+.falls { --line: 5px solid #2a9cc4 }
+.lifted { --line: 5px solid #e08a1e }
+.stopped { --line: 5px solid var(--bad) }
+.limit { --line: 1px dashed var(--foreground) }
 
 @media (prefers-reduced-motion: no-preference) {
   .current { animation: run 0.6s linear infinite }

@@ -1,5 +1,8 @@
 // The side view of the loop.
+import page
+import extra/sortable/dragging
 import extra/zoomable { Zoomable }
+import ../rules/design { max_feed }
 import ../rules/hydraulics { Leg }
 import ../rules/parts { Part }
 import ../rules/treatment { per_milligram }
@@ -10,17 +13,55 @@ import ./lanes { Lane, lane_height }
 import ./layout { Frame, Scale, cone_depth, scene_height, vessel_depth, width }
 import ./vessels { Paints, Vessel }
 
+// Where a part and the pointer were when a drag began.
+data Grip { id: u8 = 0, level: Int = 0, y: F64 = 0.0 }
+
 const lanes_top = scene_height + 44
 const height = lanes_top + Substance.all.size * lane_height
 
-pub view SideView() {
+pub view SideView(on.pick) {
   live parts = state.current.parts
-  live scale = Scale.fitting(@parts)
+
+  // The scale holds still during a drag, so that the part stays under the pointer.
+  live scale = Scale.fitting(state.at_rest.parts)
   live frames = layout.frames(@parts, @scale)
   live is_running = state.load is not none
+  var grip = Grip {}
+  live drag = dragging.drag<u8>(
+    on.lift: follow(),
+    on.follow: follow(),
+    on.drop: state.drop(),
+    on.cancel: state.cancel_drag(),
+  )
+
+  task cancel_on_escape {
+    run while @drag.is_lifted
+
+    await Window.wait_for_key("Escape")
+    state.cancel_drag()
+    @drag.stop()
+  }
+
+  // A finger is left to pan and zoom the picture.
+  fn grab(part: Part, event: PointerEvent) {
+    state.select(part.id)
+    on.pick()
+    if event.touch or not @drag.begin(part.id, event.handle) { return }
+    event.stop_propagation()
+    @grip = Grip { id: part.id, level: part.level.units, y: event.client_y }
+  }
+
+  fn follow() {
+    picture = page.rect("#side-view") else return
+    raised = (@grip.y - @drag.pointer.y) * F64(width) / picture.width
+    state.drag_to(
+      @grip.id,
+      @scale.raise(@grip.level, raised.round().to_int_clamped(-height, height)),
+    )
+  }
 
   <Zoomable label="Side view of the loop" most={4.0}>
-    <svg class="side-view" viewBox="0 0 {width} {height}">
+    <svg id="side-view" class="side-view" viewBox="0 0 {width} {height}">
       <Paints/>
       <Hall scale={@scale}/>
       for at, part in @parts {
@@ -30,7 +71,17 @@ pub view SideView() {
         <Pipe leg={leg} ends={ends_of(@parts, @frames, at)} is_running={@is_running}/>
       }
       for at, part in @parts {
-        <g class="stage">
+        <g
+          class="stage"
+          class.selected={part.id == state.selected.id}
+          on.pointerdown={grab(part, event)}
+        >
+          <rect
+            class="column"
+            x={@frames[at].left - 14}
+            width={@frames[at].width + 28}
+            height={lanes_top}
+          />
           <Vessel
             part={part}
             frame={@frames[at]}
@@ -39,6 +90,9 @@ pub view SideView() {
             is_running={@is_running}
           />
           <Caption part={part} x={@frames[at].middle()}/>
+          if state.feed_limit is some(cap) and cap.feed < max_feed and cap.cause.part() == at {
+            <CapTag x={@frames[at].middle()}/>
+          }
         </g>
       }
       <g class="again">
@@ -57,6 +111,17 @@ pub view SideView() {
       }
     </svg>
   </Zoomable>
+  <Key/>
+}
+
+view Key() {
+  <p class="key muted">
+    <span class="falls">"Falls by gravity"</span>
+    <span class="lifted">"Pumped"</span>
+    <span class="stopped">"Can't flow"</span>
+    <span class="limit">"Your limit"</span>
+    <em class="wide-only">"Click a part to edit it, or drag it up or down."</em>
+  </p>
 }
 
 // Water looks muddier the more solids it carries.
@@ -100,6 +165,13 @@ view Caption(part: Part, x: Int) {
   <text class="note level" x={x} y={scene_height + 34}>
     "{part.units} at {meters(part.level.units)}"
   </text>
+}
+
+view CapTag(x: Int) {
+  <g class="cap-tag" transform="translate({x} {scene_height - 7})">
+    <rect x="-43" y="-9" width="86" height="18" rx="9"/>
+    <text y="4">"Caps feeding"</text>
+  </g>
 }
 
 data Ends { x1: Int, y1: Int, x2: Int, y2: Int }

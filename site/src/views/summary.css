@@ -19,7 +19,7 @@ dd { margin: 0; font-size: 12.5px; line-height: 1.35 }
   display: flex;
   align-items: start;
   gap: 10px;
-  padding: 10px 14px;
+  padding: 7px 14px;
   background: color-mix(in srgb, var(--tone) 11%, var(--card));
 }
 
@@ -27,7 +27,7 @@ dd { margin: 0; font-size: 12.5px; line-height: 1.35 }
 .verdict > div { flex: 1 }
 .verdict > :global(svg) { flex: none; margin-top: 3px; color: var(--tone) }
 .verdict strong { color: var(--tone) }
-.verdict ul { margin: 0; padding: 0; list-style: none }
+.verdict ul, .verdict p { margin: 0; padding: 0; list-style: none }
 
 @media (max-width: 1150px) {
   .summary { grid-template-columns: 1fr 1fr }

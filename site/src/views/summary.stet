@@ -21,7 +21,7 @@ view Figure(id: HtmlName, title: Str, amount: Str, note: Str) {
 }
 
 view Capacity() {
-  stocked = "You've stocked {state.current.stock.fish.with_commas()}."
+  stocked = "You have {state.current.stock.fish.with_commas()}."
   (amount, note) = match state.most_fish {
     none => ("None", "Not even one fish meets every limit.")
     some(fish) if fish == max_fish =>
@@ -87,6 +87,16 @@ pub view Status() {
     <Icon name={if state.outcome == :sound { icons.circle_check } else { icons.triangle_alert }}/>
     <div>
       <strong>{headline(state.outcome)}</strong>
+      if state.outcome == :sound and state.most_fish is some(most) {
+        spare = most - state.current.stock.fish
+        <p>
+          if spare > 0 {
+            "It could take {spare.with_commas()} more fish."
+          } else {
+            "It's stocked to capacity."
+          }
+        </p>
+      }
       <ul>
         for at, problem in wording.problems(state.current) key at { <li>{problem}</li> }
       </ul>
