@@ -1,6 +1,7 @@
 import widgets/tabs
 import widgets/toasts
 import ./drawing/side_view { SideView }
+import ./report/report { Report }
 import ./state
 import ./views/forms { LimitsForm, PipesForm, StockForm }
 import ./views/part_form { PartForm }
@@ -28,6 +29,7 @@ view Page() {
         <div class="hall"><Status/><SideView on.pick={@form = :parts}/></div>
       </section>
       <Controls/>
+      <Report/>
     </main>
     <toasts.ToastList/>
   </div>

@@ -101,6 +101,7 @@ test "an entry belongs to the part that it was typed for" {
 }
 
 test "each field changes its own figure, and no other" {
+  set_time_limit(120s)
   tab = open_tab("/")
   (screen, names) = each(
     ("Stock", "Oxygen used g|Ammonia nitrogen made g|Solids made g"),

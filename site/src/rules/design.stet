@@ -70,6 +70,11 @@ pub fn Stock.feed_for(self, fish: FishCount) -> Feed {
   (fish * @weight.units * @feed_rate.units).ceil_div(1000)
 }
 
+// How many fish this much feed is enough for.
+pub fn Stock.fish_fed_by(self, feed: Feed) -> Int {
+  feed * 1000 / (@weight.units * @feed_rate.units)
+}
+
 // The water in all the tanks, in liters.
 pub fn Design.tank_liters(self) -> Int {
   tanks = @parts[0]

@@ -11,6 +11,8 @@ pub fn decimal(count: Int, places: Size) -> Text {
 
 pub fn meters(centimeters: Int) -> Text { "{decimal(centimeters, 2)} m" }
 
+pub fn euros(amount: Int) -> Text { "€{amount.with_commas()}" }
+
 // This rounds down, so that a cap on feeding is never overstated.
 pub fn kilograms(grams: Int) -> Text {
   if grams < 1000 { "{grams} g" } else { "{decimal(grams / 100, 1)} kg" }

@@ -1,0 +1,6 @@
+.report { padding: 8px 16px 32px }
+.tables { display: grid; grid-template-columns: minmax(0, 1fr); gap: 12px; padding-top: 14px }
+
+@media screen and (min-width: 900px) {
+  .report { min-height: 520px; padding-inline: 24px }
+}
