@@ -43,3 +43,30 @@ test "a loop that's stopped has no readings" {
   expect rows(tab) == []
     and tab.is_visible("There's nothing to measure until the water goes round.")
 }
+
+test "the levels table says how water gets from each part to the next" {
+  tab = open_tab("/")
+  tab.click("Levels")
+  enter(tab, "Water level m", "1.3")
+  expect rows(tab) == [
+    "Round tank | 1.30 m | Drum screen | Backs up, and is 0.06 m short",
+    "Drum screen | 1.00 m | Drain and refill | Falls, with 0.14 m to spare",
+    "Drain and refill | 0.70 m | Moving bed | Falls, with 0.14 m to spare",
+    "Moving bed | 0.30 m | High-lift pump | Falls, with 0.24 m to spare",
+    "High-lift pump | −0.10 m | Oxygen cone | Pumped, against 7.26 m of head",
+    "Oxygen cone | 2.00 m | Round tank | Falls, with 0.44 m to spare",
+  ]
+}
+
+test "each junction shows what arrives and what leaves" {
+  tab = open_tab("/")
+  tab.click("Junctions")
+  expect rows(tab).size == 12
+  expect rows(tab)[0] == "Before the round tank | 177.3 main pipe | 177.3 through it"
+  expect rows(tab).filter(row => row.contains("+")) == [
+    "Before the drain and refill | 177.3 main pipe | 1.5 drained + 175.8 bypassed",
+    "After the drain and refill | 1.5 new water + 175.8 bypassed | 177.3 main pipe",
+    "Before the oxygen cone | 177.3 main pipe | 60.0 through it + 117.3 bypassed",
+    "After the oxygen cone | 60.0 through it + 117.3 bypassed | 177.3 main pipe",
+  ]
+}

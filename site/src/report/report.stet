@@ -1,10 +1,13 @@
 // The tables under the drawing.
 import widgets/tabs
 import ../state
+import ./flows { Falls, Junctions }
 import ./headroom { Headroom }
 
 table Sheet | title: Str {
   headroom  | "Headroom"
+  levels    | "Levels"
+  junctions | "Junctions"
 }
 
 pub view Report() {
@@ -22,8 +25,10 @@ pub view Report() {
     </tabs.Tabs>
     <tabs.Panel id="report" class="tables">
       match (@sheet, state.load) {
+        (:levels, _) => <Falls/>
         (_, none) => <p class="empty">"There's nothing to measure until the water goes round."</p>
         (:headroom, some(load)) => <Headroom load={load}/>
+        (:junctions, some(load)) => <Junctions flow={load.flow}/>
       }
     </tabs.Panel>
   </section>
