@@ -70,3 +70,22 @@ test "each junction shows what arrives and what leaves" {
     "After the oxygen cone | 60.0 through it + 117.3 bypassed | 177.3 main pipe",
   ]
 }
+
+test "the equipment list counts every unit, on the page and in its download" {
+  tab = open_tab("/")
+  tab.click("Equipment")
+  expect rows(tab) == [
+    "Round tank | 4 | 30.0 m³ | 0.00 kW | €26,000",
+    "Drum screen | 1 | 250.0 m³/h, 60.00 kg of solids a day | 0.75 kW | €14,000",
+    "Drain and refill | 1 | 1.5 m³/h of new water | 0.00 kW | €1,200",
+    "Moving bed | 2 | 150.0 m³/h, 1.60 kg of ammonia a day | 2.20 kW | €19,000",
+    "High-lift pump | 2 | 120.0 m³/h with no lift, stalls at 16.00 m | 6.00 kW | €6,800",
+    "Oxygen cone | 1 | 60.0 m³/h, 30.00 kg of oxygen a day | 0.00 kW | €4,200",
+  ]
+  expect tab.texts(css("#totals")) == ["In all, €71,200 and 8.95 kW."]
+
+  tab.click("Download as CSV")
+  lines = tab.downloads()[0].text().lines()
+  expect lines.size == 7
+  expect lines[4] == `Moving bed,2,"150.0 m³/h, 1.60 kg of ammonia a day",2.20,19000`
+}

@@ -1,11 +1,13 @@
 // The tables under the drawing.
 import widgets/tabs
 import ../state
+import ./equipment { Equipment }
 import ./flows { Falls, Junctions }
 import ./headroom { Headroom }
 
 table Sheet | title: Str {
   headroom  | "Headroom"
+  equipment | "Equipment"
   levels    | "Levels"
   junctions | "Junctions"
 }
@@ -25,6 +27,7 @@ pub view Report() {
     </tabs.Tabs>
     <tabs.Panel id="report" class="tables">
       match (@sheet, state.load) {
+        (:equipment, _) => <Equipment/>
         (:levels, _) => <Falls/>
         (_, none) => <p class="empty">"There's nothing to measure until the water goes round."</p>
         (:headroom, some(load)) => <Headroom load={load}/>
