@@ -1,5 +1,8 @@
+import widgets/dialog
+import widgets/shortcuts
 import widgets/tabs
 import widgets/toasts
+import widgets/tooltips
 import ./drawing/side_view { SideView }
 import ./report/report { Report }
 import ./state
@@ -7,6 +10,7 @@ import ./views/forms { LimitsForm, PipesForm, StockForm }
 import ./views/part_form { PartForm }
 import ./views/part_list { PartList }
 import ./views/summary { Status, Summary }
+import ./views/toolbar { Toolbar }
 
 table Form | title: Str {
   parts    | "Parts"
@@ -18,10 +22,17 @@ table Form | title: Str {
 var form = Form.parts
 
 view Page() {
-  <div class="app">
+  var listener = shortcuts.Listener()
+
+  <div
+    on.keydown={
+      if @listener.press(event, toolbar.commands) is some(shortcut) { toolbar.run(shortcut) }
+    }
+  >
     <header>
       <img src="/icon.svg" alt="" width="32" height="32"/>
       <h1>"Sturgeon Water Loop"</h1>
+      <Toolbar/>
     </header>
     <main>
       <section class="overview" aria-label="The loop">
@@ -31,7 +42,9 @@ view Page() {
       <Controls/>
       <Report/>
     </main>
+    <dialog.ConfirmDialog/>
     <toasts.ToastList/>
+    <tooltips.Tooltips/>
   </div>
 }
 

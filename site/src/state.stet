@@ -1,5 +1,7 @@
 // The design that's being worked on, and what follows from it.
 import storage
+import extra/undo
+import widgets/dialog
 import widgets/toasts
 import ./rules/bottleneck { bottleneck }
 import ./rules/capacity { capacity, load_on, verdict }
@@ -11,7 +13,10 @@ import ./rules/samples { Sample }
 import ./rules/treatment { Reading }
 import ./rules/water { Substance, settled }
 
-live saved = storage.slot("design", Sample.grow_out.design())
+pub var history = undo.History<Design>.new()
+
+// Undo would erase what another tab has saved, so that clears the history.
+live saved = storage.slot("design", Sample.grow_out.design(), on.outside_change: @history.clear())
 var selected_id: u8? = none
 
 // While a part is being dragged, the page shows the design as it would be if that were dropped.
@@ -35,8 +40,33 @@ pub fn readings(substance: Substance) -> List<Reading>? { @water[Int(substance)]
 
 pub fn change(make_change: fn(edit Design)) {
   var next = copy @saved.value
-  make_change(edit next)
+  @history.change(edit next, make_change)
   @saved.set(next)
+}
+
+pub fn undo_change() {
+  var design = copy @saved.value
+  if @history.undo(edit design) { @saved.set(design) }
+}
+
+pub fn redo_change() {
+  var design = copy @saved.value
+  if @history.redo(edit design) { @saved.set(design) }
+}
+
+// Only one design is kept, so this asks before it replaces someone's own work.
+pub action open(design: Design) {
+  queue if running
+
+  is_own_work = @saved.value != design and Sample.all.all(sample => sample.design() != @saved.value)
+  detail = "Undo can bring yours back, but only until you leave this page."
+  if is_own_work
+      and not await dialog.confirm("Replace your loop?", detail: detail, accept: "Replace") {
+    return
+  }
+
+  change(it => it = design)
+  @selected_id = none
 }
 
 pub fn change_part(id: u8, make_change: fn(edit Part)) {

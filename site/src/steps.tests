@@ -20,3 +20,8 @@ pub fn add_part(tab: BrowserTab, title: Str) {
   tab.click("Add a part")
   tab.click(role(:menuitem, title))
 }
+
+pub fn open_sample(tab: BrowserTab, title: Str) {
+  tab.click("Sample loops")
+  tab.click(role(:menuitem, title))
+}

@@ -55,7 +55,7 @@ pub fn Sample.design(self) -> Design {
       parts: [
         Part(0, :round_tank, 1.5, units: 4),
         Part(1, :drum_screen, 1.0),
-        Part(2, :fixed_bed, 1.4),
+        Part(2, :moving_bed, 1.4),
         Part(3, :water_exchange, 0.2),
         Part(4, :high_lift_pump, -0.1, units: 2),
         Part(5, :air_basin, 2.0),

@@ -1,0 +1,68 @@
+import test_tabs { css, open_tab }
+import ./steps { add_part, drawn_parts, enter, headlines, open_sample, status }
+
+with test_tabs
+
+test "a change can be undone and redone, by button or by key" {
+  tab = open_tab("/")
+  expect tab.is_disabled("Undo") and tab.is_disabled("Redo")
+  tab.click("One more oxygen cone")
+  tab.press("ctrl+z")
+  expect headlines(tab)[0] == "1,235 fish" and tab.is_disabled("Undo")
+  tab.click("Redo")
+  expect headlines(tab)[0] == "1,760 fish"
+}
+
+test "undoing a new part moves the selection back to the tanks" {
+  tab = open_tab("/")
+  add_part(tab, "Air basin")
+  tab.click("Undo")
+  expect tab.texts(css(".stage.selected .name")) == ["Round tank"] and tab.count(css(".stage")) == 6
+}
+
+test "two tabs share one loop, and neither can undo the other's work" {
+  (first, second) = (open_tab("/"), open_tab("/"))
+  first.click("One more round tank")
+  second.click("One more oxygen cone")
+  expect each(first, second).texts(css(".units")) == ["5", "1", "1", "2", "2", "2"]
+  expect first.is_disabled("Undo") and not second.is_disabled("Undo")
+}
+
+test "a sample asks before it replaces someone's own work" {
+  tab = open_tab("/")
+  open_sample(tab, "Nursery")
+  tab.click("One more nursery tub")
+  open_sample(tab, "Caviar raceways")
+  tab.click("Cancel")
+  expect drawn_parts(tab).starts_with("Nursery tub")
+
+  open_sample(tab, "Caviar raceways")
+  tab.click("Replace")
+  expect drawn_parts(tab).starts_with("Raceway")
+  tab.click("Undo")
+  expect tab.texts(css(".units"))[0] == "9"
+}
+
+test "the troubled loop can be rescued in three steps" {
+  tab = open_tab("/")
+  open_sample(tab, "A loop to rescue")
+  tab.click("Mend the levels")
+  expect status(tab)[1..]
+    == ["Oxygen in the tanks is under your limit.", "Ammonia in the tanks is over your limit."]
+  tab.click("One more moving bed")
+  add_part(tab, "Oxygen cone")
+  expect status(tab) == ["The loop settles within every limit"]
+}
+
+test "a saved loop that has no tanks gives way to the sample" {
+  tab = open_tab("/")
+  tab.click("One more oxygen cone")
+  tab.store(:local, "design", tab.stored(:local, "design")?.replace("round_tank", "air_basin"))
+  tab.reload()
+  expect headlines(tab)[0] == "1,235 fish"
+}
+
+test "no run of clicks and typing breaks the page" {
+  set_time_limit(120s)
+  open_tab("/").run_random_steps(80)
+}
