@@ -62,6 +62,29 @@ test "a saved loop that has no tanks gives way to the sample" {
   expect headlines(tab)[0] == "1,235 fish"
 }
 
+test "a link opens the same loop in another browser, just once" {
+  mine = open_tab("/")
+  mine.click("One more oxygen cone")
+  mine.click("Copy a link")
+  link = mine.copied() else panic("nothing was copied")
+  expect link.starts_with("http")
+
+  fragment = link.cut('#').1 else panic("the link has no design")
+  theirs = open_tab("/#{fragment}", browser: "friend")
+  expect headlines(theirs)[0] == "1,760 fish"
+  theirs.click("One fewer oxygen cone")
+  theirs.reload()
+  expect headlines(theirs)[0] == "1,235 fish"
+}
+
+test "a damaged link leaves the saved loop alone" {
+  tab = open_tab("/")
+  tab.click("One more oxygen cone")
+  tab.visit("/#eyJwYXJ0cyI6")
+  expect tab.is_visible("That link is damaged, so it wasn't opened.")
+  expect headlines(tab)[0] == "1,760 fish"
+}
+
 test "no run of clicks and typing breaks the page" {
   set_time_limit(120s)
   open_tab("/").run_random_steps(80)

@@ -3,6 +3,7 @@ import icons { Icon }
 import widgets/menus
 import widgets/shortcuts { Command }
 import ../rules/samples { Sample }
+import ../sharing
 import ../state
 
 pub type Shortcut = undo | redo
@@ -38,6 +39,14 @@ pub view Toolbar() {
       on.click={run(:redo)}
     >
       <Icon name={icons.redo_2}/>
+    </button>
+    <button
+      class="ghost icon"
+      aria-label="Copy a link"
+      data-tip="Copy a link to this loop"
+      on.click={sharing.copy_link()}
+    >
+      <Icon name={icons.link}/>
     </button>
     <SampleMenu/>
   </div>
