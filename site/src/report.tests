@@ -89,3 +89,10 @@ test "the equipment list counts every unit, on the page and in its download" {
   expect lines.size == 7
   expect lines[4] == `Moving bed,2,"150.0 m³/h, 1.60 kg of ammonia a day",2.20,19000`
 }
+
+test "the water table has what leaves each stage, after its bypass" {
+  tab = open_tab("/")
+  tab.click("Water")
+  expect rows(tab)[0] == "Round tank | 6.82 | 0.82 | 7.0 | 57.5"
+  expect rows(tab)[5..] == ["Oxygen cone | 11.76 | 0.32 | 3.5 | 57.5"]
+}

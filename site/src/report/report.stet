@@ -4,10 +4,12 @@ import ../state
 import ./equipment { Equipment }
 import ./flows { Falls, Junctions }
 import ./headroom { Headroom }
+import ./readings { Readings }
 
 table Sheet | title: Str {
   headroom  | "Headroom"
   equipment | "Equipment"
+  water     | "Water"
   levels    | "Levels"
   junctions | "Junctions"
 }
@@ -31,6 +33,7 @@ pub view Report() {
         (:levels, _) => <Falls/>
         (_, none) => <p class="empty">"There's nothing to measure until the water goes round."</p>
         (:headroom, some(load)) => <Headroom load={load}/>
+        (:water, _) => <Readings/>
         (:junctions, some(load)) => <Junctions flow={load.flow}/>
       }
     </tabs.Panel>
