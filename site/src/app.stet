@@ -29,9 +29,10 @@ view Page() {
       if @listener.press(event, toolbar.commands) is some(shortcut) { toolbar.run(shortcut) }
     }
   >
-    <header>
+    <header class="masthead">
       <img src="/icon.svg" alt="" width="32" height="32"/>
       <h1>"Sturgeon Water Loop"</h1>
+      <p class="tagline">"Build a recirculating farm, and follow its water all the way round."</p>
       <Toolbar/>
     </header>
     <main>

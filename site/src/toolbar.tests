@@ -85,6 +85,20 @@ test "a damaged link leaves the saved loop alone" {
   expect headlines(tab)[0] == "1,760 fish"
 }
 
+test "the page says what its model leaves out" {
+  tab = open_tab("/")
+  tab.click("How it works")
+  expect tab.has_text(css("dialog"), "leaves out carbon dioxide")
+  tab.click("Close")
+  expect tab.count(css("dialog")) == 0
+}
+
+test "the page fits a phone" {
+  tab = open_tab("/")
+  tab.resize(360, 740)
+  expect not tab.overflows_horizontally(css("html"))
+}
+
 test "no run of clicks and typing breaks the page" {
   set_time_limit(120s)
   open_tab("/").run_random_steps(80)

@@ -25,7 +25,7 @@
 .blocked .bore { stroke-dasharray: 7 4; stroke-linecap: butt }
 .current { stroke: #fff; stroke-width: 2.5; stroke-linecap: round; stroke-dasharray: 3 11 }
 
-.key { display: flex; flex-wrap: wrap; gap: 2px 16px; margin: 0; padding: 7px 12px; font-size: 12px }
+.key { display: flex; flex-wrap: wrap; gap: 2px 16px; margin: 0; padding: 7px 104px 7px 12px; font-size: 12px }
 .key span::before { content: ""; display: inline-block; width: 18px; margin-right: 6px; vertical-align: middle; border-top: var(--line) }
 .key em { margin-left: auto }
 .falls { --line: 5px solid #2a9cc4 }

@@ -4,6 +4,7 @@ import extra/sortable/dragging
 import extra/zoomable { Zoomable }
 import ../rules/design { max_feed }
 import ../rules/hydraulics { Leg }
+import ../rules/limits { room_for }
 import ../rules/parts { Part }
 import ../rules/treatment { per_milligram }
 import ../rules/water { Substance }
@@ -128,13 +129,12 @@ view Key() {
 fn murk_at(at: Size) -> Int {
   if state.load is none { return 0 }
   solids = state.readings(:solids) else return 70
-  min(solids[at].inside * 2 / per_milligram, 70)
+  min(solids[at].after * 2 / per_milligram, 70)
 }
 
-// There's one for each 12 kg/m³.
+// Tanks at the density limit are drawn with eight.
 fn fish_to_draw() -> Int {
-  stock = state.current.stock
-  (stock.fish * stock.weight.units * 10).ceil_div(state.current.tank_liters() * 12).clamp(1, 9)
+  (state.current.stock.fish * 8).ceil_div(max(room_for(state.current), 1)).clamp(1, 9)
 }
 
 view Hall(scale: Scale) {
@@ -211,7 +211,10 @@ view Pipe(leg: Leg, ends: Ends, is_running: Bool) {
     <path class="bore" d={route}/>
     if is_running { <path class="current" d={route}/> }
     if not label.is_empty() {
-      <text x={(x1 + x2) / 2} y={min(if has_pump { y1 - 28 } else { y1 }, y2) - 9}>
+      <text
+        x={if has_pump { x1 + 14 } else { (x1 + x2) / 2 }}
+        y={min(if has_pump { y1 - 28 } else { y1 }, y2) - 9}
+      >
         {label}
       </text>
     }

@@ -62,7 +62,7 @@ pub view Headroom(load: Load) {
   ]
   live table = data_table.table(@margins, margin => margin.limit, @columns)
 
-  <data_table.Table table={@table} label="Headroom">
+  <data_table.Table table={@table} label="Headroom" class="margins">
     view cell(margin, field) {
       match field {
         "is_met" if margin.is_met => <span class="status success">"Met"</span>
@@ -70,7 +70,7 @@ pub view Headroom(load: Load) {
         "fish" => if margin.fish is some(fish) {
           <Bar fish={fish} all={@counts}/>
         } else {
-          <span class="muted">"Never reached"</span>
+          <span class="bar muted">"Never reached"</span>
         }
         else => "{@table.cell_text(margin, field)}"
       }

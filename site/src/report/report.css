@@ -2,5 +2,5 @@
 .tables { display: grid; grid-template-columns: minmax(0, 1fr); gap: 12px; padding-top: 14px }
 
 @media screen and (min-width: 900px) {
-  .report { min-height: 520px; padding-inline: 24px }
+  .report { min-height: 440px; padding-inline: 24px }
 }

@@ -5,6 +5,7 @@ import widgets/shortcuts { Command }
 import ../rules/samples { Sample }
 import ../sharing
 import ../state
+import ./about { About }
 
 pub type Shortcut = undo | redo
 
@@ -21,7 +22,9 @@ pub fn run(shortcut: Shortcut) {
 }
 
 pub view Toolbar() {
-  <div class="tools">
+  var is_explaining = false
+
+  <div class="tools dark">
     <button
       class="ghost icon"
       aria-label="Undo"
@@ -48,8 +51,17 @@ pub view Toolbar() {
     >
       <Icon name={icons.link}/>
     </button>
+    <button
+      class="ghost icon"
+      aria-label="How it works"
+      data-tip="How it works"
+      on.click={@is_explaining = true}
+    >
+      <Icon name={icons.info}/>
+    </button>
     <SampleMenu/>
   </div>
+  if @is_explaining { <About on.close={@is_explaining = false}/> }
 }
 
 view SampleMenu() {
