@@ -1,4 +1,4 @@
-import test_tabs { BrowserTab, css, open_tab, wait }
+import test_tabs { BrowserTab, css, open_blank_tab, open_tab, wait }
 import ./steps { drawn_levels, enter }
 
 with test_tabs
@@ -80,4 +80,15 @@ test "Escape puts back a part that's being dragged" {
   tab.press("escape")
   tab.pointer_up()
   expect drawn_levels(tab)[0] == "4 at 1.50 m"
+}
+
+test "a tap selects a part, but a finger that scrolls past doesn't" {
+  tab = open_blank_tab()
+  tab.add_touch_screen()
+  tab.visit("/")
+  tab.finger_down(css("#side-view"), 336.0, 180.0)
+  tab.cancel_touch()
+  expect tab.texts(css(".stage.selected .name")) == ["Round tank"]
+  tab.tap(css(".stage .name", text: "Drum screen"))
+  expect tab.texts(css(".stage.selected .name")) == ["Drum screen"]
 }

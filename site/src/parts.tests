@@ -42,7 +42,7 @@ test "a low-lift pump can't feed a cone" {
   tab.click("High-lift pump")
   tab.type("Type", "Low-lift pump")
   expect status(tab)[1..] == ["The low-lift pump can't lift water 7.10 m to the oxygen cone."]
-  tab.click("Set levels")
+  tab.click(each("Set levels", "Mend the levels"))
   expect tab.is_visible("No levels were found that work. Try a stronger pump or wider pipes.")
 }
 

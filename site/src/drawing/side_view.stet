@@ -43,11 +43,15 @@ pub view SideView(on.pick) {
     @drag.stop()
   }
 
-  // A finger is left to pan and zoom the picture.
-  fn grab(part: Part, event: PointerEvent) {
-    state.select(part.id)
+  fn pick(id: u8) {
+    state.select(id)
     on.pick()
+  }
+
+  // A finger is left to scroll the page, and to pan and zoom the picture.
+  fn grab(part: Part, event: PointerEvent) {
     if event.touch or not @drag.begin(part.id, event.handle) { return }
+    pick(part.id)
     event.stop_propagation()
     @grip = Grip { id: part.id, level: part.level.units, y: event.client_y }
   }
@@ -76,6 +80,7 @@ pub view SideView(on.pick) {
           class="stage"
           class.selected={part.id == state.selected.id}
           on.pointerdown={grab(part, event)}
+          on.click={pick(part.id)}
         >
           <rect
             class="column"

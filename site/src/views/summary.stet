@@ -2,7 +2,6 @@
 import icons { Icon }
 import ../rules/capacity { Verdict }
 import ../rules/design { max_feed, max_fish }
-import ../rules/leveling { leveled }
 import ../rules/limits { room_for }
 import ../state
 import ./numbers { decimal, kilograms }
@@ -101,7 +100,7 @@ pub view Status() {
         for at, problem in wording.problems(state.current) key at { <li>{problem}</li> }
       </ul>
     </div>
-    if state.outcome == :stopped and leveled(state.current) is not none {
+    if state.outcome == :stopped {
       <button class="small" on.click={state.set_levels()}>"Mend the levels"</button>
     }
   </div>
