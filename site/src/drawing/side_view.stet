@@ -76,7 +76,9 @@ pub view SideView(on.pick) {
         <Pipe leg={leg} ends={ends_of(@parts, @frames, at)} is_running={@is_running}/>
       }
       for at, part in @parts {
+        // The list of parts does the same job for the keyboard.
         <g
+          role="presentation"
           class="stage"
           class.selected={part.id == state.selected.id}
           on.pointerdown={grab(part, event)}

@@ -1,6 +1,6 @@
 // The two answers that the page leads with: whether the loop works, and how many fish it can hold.
 import ./design { Design, FishCount, max_fish }
-import ./limits { is_safe, meets_limits }
+import ./limits { fewer_are_safe, is_safe, meets_limits }
 import ./search { last_passing }
 import ./water { Load, Substance, settled }
 
@@ -41,4 +41,15 @@ pub fn capacity(design: Design) -> FishCount? {
     max_fish,
     count => FishCount.of(count) is some(fish) and meets_limits(design, fish),
   )
+}
+
+// Every stock up to the capacity meets the limits, and no larger one does.
+pub proof fn capacity_is_exact(design: Design, fish: FishCount) {
+  claim is_safe(design, fish) == (capacity(design) is some(most) and fish <= most)
+
+  match capacity(design) {
+    some(found) if fish <= found => fewer_are_safe(design, fish, found)
+    some(found) => if is_safe(design, fish) { fewer_are_safe(design, found + 1, fish) }
+    none => if is_safe(design, fish) { fewer_are_safe(design, 1, fish) }
+  }
 }

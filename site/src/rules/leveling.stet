@@ -9,7 +9,7 @@ pub fn leveled(design: Design) -> Design? {
   // Friction depends on the flow, which depends on the levels. So try steeper pipes until one
   // works.
   for fall in 10..=300 by 5 {
-    if stepped_down(design, fall) is some(attempt) and attempt.profile().circulates() {
+    if stepped_down(copy design, fall) is some(attempt) and attempt.profile().circulates() {
       return attempt
     }
   }

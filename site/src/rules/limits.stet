@@ -1,7 +1,7 @@
 // Holds the water and the stock to the limits that were entered.
 import ./design { Design, FishCount }
 import ./treatment { Reading }
-import ./water { Load, Substance, from_hundredths, from_tenths, settled }
+import ./water { Load, Substance, from_hundredths, from_tenths, less_feed_is_no_worse, settled }
 
 // The limits on the water, which all depend on how much is fed. Density is the only other.
 pub table Limit | substance: Substance | title: Str {
@@ -83,4 +83,20 @@ pub spec fn is_safe(design: Design, fish: FishCount) -> Bool {
     and every at, part in design.parts {
       part.model.kind != :biofilter or oxygen[at].inside >= limits.filter_oxygen.units * 100_000
     }
+}
+
+// Taking fish out never breaks a limit.
+pub proof fn fewer_are_safe(design: Design, few: FishCount, many: FishCount) {
+  require few <= many and is_safe(design, many)
+  claim is_safe(design, few)
+
+  (flow, stock) = (design.profile().pumped_flow, design.stock)
+  mul_monotonic(few, many, stock.weight.units)
+  mul_monotonic(few * stock.weight.units, many * stock.weight.units, stock.feed_rate.units)
+  light = Load { flow, feed: stock.feed_for(few) }
+  heavy = Load { flow, feed: stock.feed_for(many) }
+  less_feed_is_no_worse(design, light, heavy, :oxygen)
+  less_feed_is_no_worse(design, light, heavy, :ammonia)
+  less_feed_is_no_worse(design, light, heavy, :solids)
+  less_feed_is_no_worse(design, light, heavy, :nitrate)
 }

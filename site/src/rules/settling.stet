@@ -1,6 +1,10 @@
 // Finds where a substance settles, which is where a lap of the loop leaves it exactly as it was.
 import ./search { last_passing }
-import ./treatment { Concentration, Reading, Step, ceiling, pass_narrows }
+import ./treatment {
+  Concentration, Reading, Step, adds_no_more, ceiling, is_bounded, pass_in_order, pass_narrows,
+}
+
+part proofs/settling
 
 // What water that starts at `start` holds once it has been through these steps.
 spec fn carried(steps: [Step], start: Concentration) -> Concentration {
@@ -63,6 +67,17 @@ fn lowest_unchanged(steps: [Step]) -> Concentration {
   found
 }
 
+// The reading at one stage, once clean water has been round until it stops changing.
+pub spec fn resting(steps: [Step], at: Size) -> Reading {
+  require at < steps.size
+
+  steps[at].pass(carried(steps[..at], lowest_unchanged(steps)))
+}
+
+pub spec fn all_add_no_more(low: [Step], high: [Step]) -> Bool {
+  low.size == high.size and every at in 0..low.size { adds_no_more(low[at], high[at]) }
+}
+
 // Gives a reading for each step, or none if the loop can't settle.
 pub fn settle(steps: [Step]) -> List<Reading>? {
   // Each stage works on just what the one before it gave out, all the way round.
@@ -72,6 +87,11 @@ pub fn settle(steps: [Step]) -> List<Reading>? {
         and reading.inside < ceiling
         and reading.after == readings[if at + 1 < readings.size { at + 1 } else { 0 }].before
     }
+  }
+
+  claim match result {
+    some(all) => every at in 0..steps.size { all[at] == resting(steps, at) }
+    none => any at in 0..steps.size { resting(steps, at).inside == ceiling }
   }
 
   // It only gives up if there's no steady state to find.

@@ -1,6 +1,8 @@
 // What one stage does to one substance in the water that passes it.
 import ./hydraulics { Flow }
 
+part proofs/treatment
+
 // Concentrations are whole nanograms a liter, so that "settled" can mean exactly unchanged.
 pub const per_milligram = 1_000_000
 
@@ -50,28 +52,4 @@ pub fn Step.pass(self, before: Concentration) -> Reading {
 // Whether the stage would do more, if it weren't for its daily rating.
 pub fn Effect.is_flat_out(self, before: Concentration) -> Bool {
   (blend(@target, before, @pull, 100) - before).abs() > @most
-}
-
-proof fn blend_narrows(
-  a: Concentration,
-  b: Concentration,
-  more_a: Concentration,
-  more_b: Concentration,
-  part: Flow,
-  whole: Flow,
-) {
-  require part <= whole and whole >= 1
-  require 0 <= more_a - a <= more_b - b
-  claim 0 <= blend(more_a, more_b, part, whole) - blend(a, b, part, whole) <= more_b - b
-}
-
-// Stronger water leaves a stage at least as strong, but the stage never widens the difference.
-pub proof fn pass_narrows(step: Step, weak: Concentration, strong: Concentration) {
-  require weak <= strong
-  claim step.pass(weak).inside <= step.pass(strong).inside
-  claim 0 <= step.pass(strong).after - step.pass(weak).after <= strong - weak
-
-  effect = step.effect
-  blend_narrows(effect.target, weak, effect.target, strong, effect.pull, 100)
-  blend_narrows(effect.on(weak), weak, effect.on(strong), strong, step.through, step.flow)
 }

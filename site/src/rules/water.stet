@@ -1,9 +1,14 @@
 // Follows oxygen and waste round a design's loop.
-import ./design { Biology, Design, Feed, intake_of }
+import ./design { Biology, Design, Feed, Grams, intake_of }
 import ./hydraulics { Flow }
 import ./parts { Hundredths, Part, Tenths }
-import ./settling { settle }
-import ./treatment { Concentration, Effect, Reading, Step, ceiling, per_milligram }
+import ./settling { all_add_no_more, resting, settle, settles_in_order, settles_under }
+import ./treatment {
+  Concentration, Effect, Reading, Step, adds_no_more, ceiling, is_bounded, pass_narrows,
+  per_milligram,
+}
+
+part proofs/water
 
 pub table Substance | title: Str {
   oxygen            | "Oxygen"
@@ -65,10 +70,16 @@ fn step_of(
   Step { effect, through, flow: load.flow }
 }
 
+fn ammonia_steps(design: Design, load: Load) -> List<Step> {
+  design.parts.map(part => step_of(part, :ammonia, design.biology, load, 0))
+}
+
 // The ammonia that each part turns into nitrate. If ammonia never settles, the filters run flat
 // out.
 fn nitrified_by_each(design: Design, load: Load) -> List<Concentration> {
-  steps = design.parts.map(part => step_of(part, :ammonia, design.biology, load, 0))
+  claim result.size == design.parts.size
+
+  steps = ammonia_steps(design, load)
   readings = settle(steps) else steps.map(step => step.pass(ceiling))
   List.filled_by(steps.size, at => {
     if design.parts[at].model.kind == :biofilter {

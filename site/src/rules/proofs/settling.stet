@@ -1,0 +1,51 @@
+// How the settled water of two loops compares.
+part of settling
+
+proof fn laps_in_order(low: [Step], high: [Step], weak: Concentration, strong: Concentration) {
+  require weak <= strong and all_add_no_more(low, high)
+  claim carried(low, weak) <= carried(high, strong)
+
+  if low.size > 0 {
+    last = low.size - 1
+    laps_in_order(low[..last], high[..last], weak, strong)
+    pass_in_order(low[last], high[last], carried(low[..last], weak), carried(high[..last], strong))
+  }
+}
+
+// Steps that add less settle lower, at every stage.
+pub proof fn settles_in_order(low: [Step], high: [Step]) {
+  require all_add_no_more(low, high)
+  claim every at in 0..low.size {
+    resting(low, at).before <= resting(high, at).before
+      and resting(low, at).inside <= resting(high, at).inside
+  }
+
+  (weak, strong) = (lowest_unchanged(low), lowest_unchanged(high))
+  laps_in_order(low, high, strong, strong)
+  prove weak <= strong
+  prove every at in 0..low.size {
+    resting(low, at).before <= resting(high, at).before
+      and resting(low, at).inside <= resting(high, at).inside
+  } by {
+    laps_in_order(low[..at], high[..at], weak, strong)
+    pass_in_order(low[at], high[at], carried(low[..at], weak), carried(high[..at], strong))
+  }
+}
+
+proof fn lap_stays_under(steps: [Step], start: Concentration) {
+  require start < ceiling and every step in steps { is_bounded(step) }
+  claim carried(steps, start) < ceiling
+
+  if steps.size > 0 { lap_stays_under(steps[..steps.size - 1], start) }
+}
+
+// A substance that's only ever pulled toward a target, or used up, never reaches the ceiling.
+pub proof fn settles_under(steps: [Step]) {
+  require every step in steps { is_bounded(step) }
+  claim every at in 0..steps.size { resting(steps, at).inside < ceiling }
+
+  lap_stays_under(steps, ceiling - 1)
+  prove every at in 0..steps.size { resting(steps, at).inside < ceiling } by {
+    lap_stays_under(steps[..at], lowest_unchanged(steps))
+  }
+}
