@@ -92,10 +92,13 @@ pub proof fn fewer_are_safe(design: Design, few: FishCount, many: FishCount) {
 
   (flow, stock) = (design.profile().pumped_flow, design.stock)
   mul_monotonic(few, many, stock.weight.units)
-  mul_monotonic(few * stock.weight.units, many * stock.weight.units, stock.feed_rate.units)
   light = Load { flow, feed: stock.feed_for(few) }
   heavy = Load { flow, feed: stock.feed_for(many) }
+
+  // Fewer fish eat less, which leaves them more oxygen.
   less_feed_is_no_worse(design, light, heavy, :oxygen)
+
+  // It also makes less of each waste.
   less_feed_is_no_worse(design, light, heavy, :ammonia)
   less_feed_is_no_worse(design, light, heavy, :solids)
   less_feed_is_no_worse(design, light, heavy, :nitrate)

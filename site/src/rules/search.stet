@@ -8,8 +8,6 @@ pub fn last_passing(low: Size, high: Size, passes: fn(Size) -> Bool) -> Size {
   var good = low, bad: Int = high + 1
   while bad - good > 1 {
     invariant low <= good < bad <= high + 1
-    invariant good == low or passes(good)
-    invariant bad == high + 1 or not passes(bad)
 
     middle = good + (bad - good) / 2
     if passes(middle) { good = middle } else { bad = middle }

@@ -32,11 +32,7 @@ fn lap(steps: [Step], start: Concentration) -> Concentration {
   claim result == carried(steps, start)
 
   var level = start
-  for at, step in steps {
-    invariant level == carried(steps[..at], start)
-
-    level = step.pass(level).after
-  }
+  for step in steps { level = step.pass(level).after }
 
   level
 }

@@ -22,7 +22,6 @@ pub proof fn settles_in_order(low: [Step], high: [Step]) {
 
   (weak, strong) = (lowest_unchanged(low), lowest_unchanged(high))
   laps_in_order(low, high, strong, strong)
-  prove weak <= strong
   prove every at in 0..low.size {
     resting(low, at).before <= resting(high, at).before
       and resting(low, at).inside <= resting(high, at).inside
@@ -45,7 +44,4 @@ pub proof fn settles_under(steps: [Step]) {
   claim every at in 0..steps.size { resting(steps, at).inside < ceiling }
 
   lap_stays_under(steps, ceiling - 1)
-  prove every at in 0..steps.size { resting(steps, at).inside < ceiling } by {
-    lap_stays_under(steps[..at], lowest_unchanged(steps))
-  }
 }

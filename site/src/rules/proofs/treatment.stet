@@ -21,6 +21,8 @@ pub proof fn pass_narrows(step: Step, weak: Concentration, strong: Concentration
   claim 0 <= step.pass(strong).after - step.pass(weak).after <= strong - weak
 
   effect = step.effect
+
+  // A stage blends twice, once toward its target and once with its bypass.
   blend_narrows(effect.target, weak, effect.target, strong, effect.pull, 100)
   blend_narrows(effect.on(weak), weak, effect.on(strong), strong, step.through, step.flow)
 }
@@ -37,7 +39,6 @@ pub proof fn pass_in_order(low: Step, high: Step, weak: Concentration, strong: C
   claim low.pass(weak).after <= high.pass(strong).after
 
   pass_narrows(low, weak, strong)
-  mul_monotonic(low.effect.on(strong) - strong, high.effect.on(strong) - strong, low.through)
 }
 
 pub spec fn is_bounded(step: Step) -> Bool {

@@ -16,8 +16,6 @@ spec fn is_milder(mild: Step, harsh: Step, substance: Substance) -> Bool {
 proof fn less_is_added(light: Feed, heavy: Feed, grams: Grams, flow: Flow) {
   require light <= heavy and flow >= 1
   claim added_by(light * grams, flow) <= added_by(heavy * grams, flow)
-
-  mul_monotonic(light, heavy, grams)
 }
 
 // With less feed and less for the bacteria to do, a part adds less waste and uses less oxygen.
