@@ -11,10 +11,21 @@ h1 { margin: 0; font-size: 17px; line-height: 1.1; color: #fff }
 .tagline { display: none; margin: 0 0 0 8px; color: #a9d3de }
 main { display: grid; grid-template-columns: minmax(0, 1fr) }
 .overview { display: grid; grid-template-columns: minmax(0, 1fr); gap: 10px; padding: 16px }
-.hall { overflow: hidden; border: 1px solid var(--border); border-radius: 12px; background: var(--card) }
+
+.hall {
+  overflow: hidden;
+  border: 1px solid var(--border);
+  border-radius: 12px;
+  background: var(--card);
+}
 
 /* The zoom buttons sit beside the key, where they cover none of the picture. */
-.hall :global(.zoomable-buttons) { inset: calc(100% + 3px) 6px auto auto; scale: 0.8; transform-origin: top right }
+.hall :global(.zoomable-buttons) {
+  inset: calc(100% + 3px) 6px auto auto;
+  scale: 0.8;
+  transform-origin: top right;
+}
+
 aside { padding: 8px 16px 24px; background: var(--card) }
 .form { display: grid; grid-template-columns: minmax(0, 1fr); gap: 18px; padding-top: 14px }
 

@@ -3,7 +3,15 @@
 .ground { fill: light-dark(#e4e1d8, #242620) }
 .rule { stroke: var(--muted-foreground); stroke-opacity: 0.3; stroke-dasharray: 2 5 }
 .rule.floor { stroke-opacity: 0.6; stroke-dasharray: none }
-.stand { fill: none; stroke: var(--muted-foreground); stroke-width: 2; stroke-linejoin: round; opacity: 0.3 }
+
+.stand {
+  fill: none;
+  stroke: var(--muted-foreground);
+  stroke-width: 2;
+  stroke-linejoin: round;
+  opacity: 0.3;
+}
+
 .name { fill: var(--foreground); font-weight: 700; text-anchor: middle }
 .note { fill: var(--muted-foreground) }
 .level { text-anchor: middle }
@@ -16,25 +24,26 @@
 .cap-tag text { fill: var(--card); font-size: 11px; font-weight: 700; text-anchor: middle }
 .again { opacity: 0.45 }
 
-.pipe { --pipe: #2a9cc4; --label: var(--capping) }
-.pipe.pumped { --pipe: #e08a1e }
-.pipe.blocked { --pipe: var(--bad); --label: var(--bad) }
-.pipe path { fill: none; stroke-linejoin: round }
-.pipe text { fill: var(--label); font-weight: 700; text-anchor: middle }
-.bore { stroke: var(--pipe); stroke-width: 8; stroke-linecap: round }
-.blocked .bore { stroke-dasharray: 7 4; stroke-linecap: butt }
-.current { stroke: #fff; stroke-width: 2.5; stroke-linecap: round; stroke-dasharray: 3 11 }
+.key {
+  display: flex;
+  flex-wrap: wrap;
+  gap: 2px 16px;
+  margin: 0;
+  padding: 7px 104px 7px 12px;
+  font-size: 12px;
+}
 
-.key { display: flex; flex-wrap: wrap; gap: 2px 16px; margin: 0; padding: 7px 104px 7px 12px; font-size: 12px }
-.key span::before { content: ""; display: inline-block; width: 18px; margin-right: 6px; vertical-align: middle; border-top: var(--line) }
+.key span::before {
+  content: "";
+  display: inline-block;
+  width: 18px;
+  margin-right: 6px;
+  vertical-align: middle;
+  border-top: var(--line);
+}
+
 .key em { margin-left: auto }
 .falls { --line: 5px solid #2a9cc4 }
 .lifted { --line: 5px solid #e08a1e }
 .stopped { --line: 5px solid var(--bad) }
 .limit { --line: 1px dashed var(--foreground) }
-
-@media (prefers-reduced-motion: no-preference) {
-  .current { animation: run 0.6s linear infinite }
-}
-
-@keyframes run { to { stroke-dashoffset: -14 } }

@@ -3,7 +3,6 @@ import page
 import extra/sortable/dragging
 import extra/zoomable { Zoomable }
 import ../rules/design { max_feed }
-import ../rules/hydraulics { Leg }
 import ../rules/limits { room_for }
 import ../rules/parts { Part }
 import ../rules/treatment { per_milligram }
@@ -12,6 +11,7 @@ import ../state
 import ../views/numbers { meters }
 import ./lanes { Lane, lane_height }
 import ./layout { Frame, Scale, cone_depth, scene_height, vessel_depth, width }
+import ./pipes { Pipes }
 import ./vessels { Paints, Vessel }
 
 // Where a part and the pointer were when a drag began.
@@ -72,9 +72,7 @@ pub view SideView(on.pick) {
       for at, part in @parts {
         <Stand part={part} frame={@frames[at]} floor={@scale.y(0)}/>
       }
-      for at, leg in state.profile.legs key at {
-        <Pipe leg={leg} ends={ends_of(@parts, @frames, at)} is_running={@is_running}/>
-      }
+      <Pipes parts={@parts} frames={@frames} legs={state.profile.legs} is_running={@is_running}/>
       for at, part in @parts {
         // The list of parts does the same job for the keyboard.
         <g
@@ -178,52 +176,5 @@ view CapTag(x: Int) {
   <g class="cap-tag" transform="translate({x} {scene_height - 7})">
     <rect x="-43" y="-9" width="86" height="18" rx="9"/>
     <text y="4">"Caps feeding"</text>
-  </g>
-}
-
-data Ends { x1: Int, y1: Int, x2: Int, y2: Int }
-
-// A pipe joins two walls, except that it reaches the middle of a cone, and starts from that of a
-// pump.
-fn ends_of(parts: [Part], frames: [Frame], at: Size) -> Ends {
-  (from, to) = (frames[at], frames[at + 1])
-  starts_inside = parts[at].model.kind == :pump or parts[at].model == :oxygen_cone
-  ends_inside = parts.get(at + 1)?.model == :oxygen_cone
-  Ends {
-    x1: if starts_inside { from.middle() } else { from.right() },
-    y1: from.surface,
-    x2: if ends_inside { to.middle() } else { to.left },
-    y2: to.inlet,
-  }
-}
-
-view Pipe(leg: Leg, ends: Ends, is_running: Bool) {
-  Ends { x1, y1, x2, y2 } = ends
-  has_pump = leg is :pumped(_) | :stalls(_)
-  route = if has_pump {
-    "M{x1} {y1 + 24} V{min(y1 - 28, y2)} H{x2 - 14} V{y2} H{x2}"
-  } else {
-    "M{x1} {y1} L{x2} {y2}"
-  }
-
-  label = match leg {
-    :falls(_) => ""
-    :pumped(lift) => "{meters(max(lift, 0))} of head"
-    :uphill(_) => "uphill"
-    :backs_up(_) => "backs up"
-    :stalls(_) => "too high"
-  }
-
-  <g class="pipe" class.pumped={has_pump} class.blocked={not leg.carries_water()}>
-    <path class="bore" d={route}/>
-    if is_running { <path class="current" d={route}/> }
-    if not label.is_empty() {
-      <text
-        x={if has_pump { x1 + 14 } else { (x1 + x2) / 2 }}
-        y={min(if has_pump { y1 - 28 } else { y1 }, y2) - 9}
-      >
-        {label}
-      </text>
-    }
   </g>
 }

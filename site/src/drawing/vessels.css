@@ -2,7 +2,14 @@
 .hull { fill: light-dark(#fff, #1c2d35) }
 .behind { stroke: var(--steel); stroke-opacity: 0.4 }
 .murk { fill: #8a6a2c }
-.wall, .cone { stroke: var(--steel); stroke-width: 2.5; stroke-linecap: round; stroke-linejoin: round }
+
+.wall, .cone {
+  stroke: var(--steel);
+  stroke-width: 2.5;
+  stroke-linecap: round;
+  stroke-linejoin: round;
+}
+
 .wall { fill: none }
 .fitting { fill: none; stroke: var(--steel); stroke-width: 4; stroke-linejoin: round }
 .mesh { fill: none; stroke: var(--steel); stroke-width: 4; stroke-dasharray: 3 1.6 }
@@ -12,7 +19,15 @@
 .riser { stroke: #e08a1e; stroke-width: 8 }
 .casing { fill: #e08a1e; stroke: #7a4504; stroke-width: 2 }
 .impeller { fill: none; stroke: #fff; stroke-width: 2.5; stroke-linecap: round }
-.spray { fill: none; stroke: #3aaed3; stroke-width: 2.5; stroke-linecap: round; stroke-dasharray: 3 5 }
+
+.spray {
+  fill: none;
+  stroke: #3aaed3;
+  stroke-width: 2.5;
+  stroke-linecap: round;
+  stroke-dasharray: 3 5;
+}
+
 .sturgeon { fill: #1b3441 }
 .carrier { fill: none; stroke: #fff; stroke-width: 1.8 }
 .bubble { fill: #fff }
