@@ -1,4 +1,9 @@
+import json
 import test_tabs { css, open_tab }
+import ./rules/design { Biology, Stock }
+import ./rules/hydraulics { Pipework }
+import ./rules/parts { Figures }
+import ./rules/samples { Sample }
 import ./steps { enter, headlines, status }
 
 with test_tabs
@@ -77,4 +82,37 @@ test "the design is still there after a reload" {
   enter(tab, "Weight of each kg", "10")
   tab.reload()
   expect headlines(tab)[0] == "617 fish"
+}
+
+test "the page answers for the largest and smallest figures that it accepts" {
+  set_time_limit(120s)
+  var design = Sample.grow_out.design()
+  design.pipework = Pipework { bore: 2000, loss_factor: 0.1 }
+  design.stock = each(
+    Stock { fish: 1, weight: 0.01, feed_rate: 0.01 },
+    Stock { fish: 1_000_000, weight: 200, feed_rate: 10 },
+  )
+  design.biology = Biology { oxygen: 2000, ammonia: 2000, solids: 2000, bacteria_oxygen: 10 }
+  figures = each(
+    Figures { flow: 0.1, volume: 0.1, price: 0 },
+    Figures { flow: 5000, volume: 2000, efficiency: 100, rating: 5000, price: 10_000_000 },
+  )
+  for at in 0..design.parts.size { design.parts[at].figures = figures }
+
+  design.parts[4].figures.head = 100
+  tab = open_tab("/")
+  tab.store(:local, "design", json.encode(design))
+  expect headlines(tab).size == 4 and not ["177.3 m³/h", "Stopped"].has(headlines(tab)[3])
+  expect tab.count(css(".stage")) == 6 and tab.count(css("tbody tr")) == 6
+}
+
+test "fish that use nothing and make no waste have no feed cap" {
+  tab = open_tab("/")
+  tab.click("Stock")
+  for field in ["Oxygen used g", "Ammonia nitrogen made g", "Solids made g"] {
+    enter(tab, field, "0")
+  }
+
+  expect headlines(tab)[..3] == ["1,920 fish", "No cap", "Nothing"]
+    and tab.count(css(".cap-tag")) == 0
 }

@@ -25,6 +25,9 @@ test "the headroom table has each limit, and the fish that it allows" {
   ]
   expect tab.texts(css(".tightest")) == ["1,176"]
 
+  // The longest bar fills 75% of its cell, and 1,176 / 2,574 of that is 34%.
+  expect tab.attribute(css(".tightest .fill"), "style")?.contains("34%") == true
+
   enter(tab, "Most solids mg/L", "5")
   expect rows(tab)[3] == "Solids | 7.0 mg/L | ≤ 5.00 | Broken | 858"
 }

@@ -1,6 +1,8 @@
 import ./capacity { capacity }
+import ./design { Biology, Limits }
 import ./farms { Farm }
 import ./limits { room_for }
+import ./parts { Part }
 import ./samples { Sample }
 
 fn bottleneck_of(design: Design) -> Bottleneck { bottleneck(design, design.profile().pumped_flow) }
@@ -44,4 +46,17 @@ test "another unit of the part that's blamed lets its limit take more feed" (far
   if found.cause is :starved(_) { return }
   design.parts[found.cause.part() else panic("a farm has every kind of part")].units += 1
   expect feed_cap(design, design.profile().pumped_flow, found.limit) > found.feed
+}
+
+test "the feed cap meets every limit at once, whatever the figures" (
+  farm: Farm,
+  part: Part,
+  biology: Biology,
+  limits: Limits,
+) {
+  var design = Design { ..farm.design(), biology, limits }
+  design.parts[part.id % design.parts.size].figures = part.figures
+  flow = max(design.profile().pumped_flow, 1)
+  feed = bottleneck(design, flow).feed
+  expect feed == 0 or Limit.all.all(limit => limit.is_met(design, Load { flow, feed }))
 }
