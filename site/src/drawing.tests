@@ -74,6 +74,15 @@ test "a part that's dragged stays where it's dropped" {
   expect drawn_levels(tab)[0] == "4 at 1.00 m"
 }
 
+test "the scale holds still while the lowest part is dragged lower" {
+  tab = open_tab("/")
+  floor = tab.attribute(css(".floor"), "d")
+  tab.point_at(css("#side-view"), 730.0, 230.0)
+  tab.pointer_down()
+  tab.point_at(css("#side-view"), 730.0, 259.0)
+  expect drawn_levels(tab)[4] == "2 at −0.60 m" and tab.attribute(css(".floor"), "d") == floor
+}
+
 test "Escape puts back a part that's being dragged" {
   tab = open_tab("/")
   pull_tanks_down(tab)

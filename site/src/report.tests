@@ -1,4 +1,7 @@
+import json
 import test_tabs { BrowserTab, css, open_tab }
+import ./rules/parts { Part }
+import ./rules/samples { Sample }
 import ./steps { enter, headlines }
 
 with test_tabs
@@ -32,6 +35,16 @@ test "the headroom table has each limit, and the fish that it allows" {
   expect rows(tab)[3] == "Solids | 7.0 mg/L | ≤ 5.00 | Broken | 858"
 }
 
+test "filter oxygen is the lowest at any filter's own outlet" {
+  var design = Sample.grow_out.design()
+  design.parts[1] = Part(1, :fixed_bed, 1.0)
+  tab = open_tab("/")
+  tab.store(:local, "design", json.encode(design))
+
+  // It's 6.20 once the fixed bed's bypass has mixed in, and 6.30 after the moving beds.
+  expect rows(tab)[1].starts_with("Filter oxygen | 5.29 mg/L |")
+}
+
 test "an upgrade gives the fish that it promised" {
   tab = open_tab("/")
   expect tab.texts(css(".upgrade:first-child > *"))
@@ -59,6 +72,8 @@ test "the levels table says how water gets from each part to the next" {
     "High-lift pump | −0.10 m | Oxygen cone | Pumped, against 7.26 m of head",
     "Oxygen cone | 2.00 m | Round tank | Falls, with 0.44 m to spare",
   ]
+  expect tab.has_text(css(".report"), "and 0.16 m of friction")
+  expect tab.has_text(css(".verdict"), "to the drum screen backs up. It needs 0.06 m more fall.")
 }
 
 test "each junction shows what arrives and what leaves" {

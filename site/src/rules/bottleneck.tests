@@ -25,6 +25,13 @@ expect blame_after(it => it.limits.filter_oxygen = 8) == (Limit.filter_oxygen, C
 expect blame_after(it => it.parts.retain(part => part.id != 1))
   == (Limit.solids, Cause.missing(:screen))
 
+test "of two pumps, it's the weaker that's too slow" {
+  var design = Sample.grow_out.design()
+  design.limits.ammonia = 0.3
+  design.parts.insert(4, Part(9, :low_lift_pump, -0.1, units: 2))
+  expect bottleneck_of(design).cause == :too_slow(5)
+}
+
 test "a drain of 36 m³ a day at 10 mg/L carries off the nitrogen of about 10 kg of feed" {
   var design = Sample.grow_out.design()
   design.limits.nitrate = 10
