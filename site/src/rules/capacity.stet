@@ -2,10 +2,16 @@
 import ./design { Design, FishCount, max_fish }
 import ./limits { fewer_are_safe, is_safe, meets_limits }
 import ./search { last_passing }
-import ./water { Load, Substance, settled }
+import ./water { Load, Substance, can_settle, settled }
 
 // The load that the entered stock puts on the loop, or none if the water doesn't go round.
 pub fn load_on(design: Design) -> Load? {
+  claim (result is not none) == design.profile().circulates()
+  claim if result is some(load) {
+    load.flow == design.profile().pumped_flow
+      and load.feed == design.stock.feed_for(design.stock.fish)
+  }
+
   profile = design.profile()
   if not profile.circulates() { return none }
   Load { flow: profile.pumped_flow, feed: design.stock.feed_for(design.stock.fish) }
@@ -20,7 +26,7 @@ pub fn verdict(design: Design) -> Verdict {
   // A loop that can't settle is reported as failing.
   claim if load_on(design) is some(running) {
     (result == :unsettled)
-      == any substance: Substance { settled(design, running, substance) is none }
+      == any substance: Substance { not can_settle(design, running, substance) }
   }
 
   load = load_on(design) else return :stopped

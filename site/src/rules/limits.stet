@@ -1,7 +1,10 @@
 // Holds the water and the stock to the limits that were entered.
 import ./design { Design, FishCount }
 import ./treatment { Reading }
-import ./water { Load, Substance, from_hundredths, from_tenths, less_feed_is_no_worse, settled }
+import ./water {
+  Load, Substance, can_settle, from_hundredths, from_tenths, held_in, less_feed_is_no_worse,
+  settled,
+}
 
 // The limits on the water, which all depend on how much is fed. Density is the only other.
 pub table Limit | substance: Substance | title: Str {
@@ -69,19 +72,17 @@ pub fn meets_limits(design: Design, fish: FishCount) -> Bool {
 pub spec fn is_safe(design: Design, fish: FishCount) -> Bool {
   if not design.profile().circulates() { return false }
   load = Load { flow: design.profile().pumped_flow, feed: design.stock.feed_for(fish) }
-  oxygen = settled(design, load, :oxygen) else return false
-  ammonia = settled(design, load, :ammonia) else return false
-  solids = settled(design, load, :solids) else return false
-  nitrate = settled(design, load, :nitrate) else return false
   (limits, tanks) = (design.limits, design.parts[0])
 
   fish * design.stock.weight.units <= limits.density * tanks.units * tanks.figures.volume.units * 10
-    and oxygen[0].inside >= limits.oxygen.units * 100_000
-    and ammonia[0].inside <= limits.ammonia.units * 10_000
-    and solids[0].inside <= limits.solids.units * 10_000
-    and nitrate[0].inside <= limits.nitrate.units * 10_000
+    and (every substance: Substance { can_settle(design, load, substance) })
+    and held_in(design, load, 0, :oxygen) >= limits.oxygen.units * 100_000
+    and held_in(design, load, 0, :ammonia) <= limits.ammonia.units * 10_000
+    and held_in(design, load, 0, :solids) <= limits.solids.units * 10_000
+    and held_in(design, load, 0, :nitrate) <= limits.nitrate.units * 10_000
     and every at, part in design.parts {
-      part.model.kind != :biofilter or oxygen[at].inside >= limits.filter_oxygen.units * 100_000
+      part.model.kind != :biofilter
+        or held_in(design, load, at, :oxygen) >= limits.filter_oxygen.units * 100_000
     }
 }
 

@@ -17,6 +17,18 @@ spec fn is_steady(steps: [Step], start: Concentration) -> Bool {
     and every at, step in steps { step.pass(carried(steps[..at], start)).inside < ceiling }
 }
 
+pub spec fn has_steady_state(steps: [Step]) -> Bool {
+  any start: Concentration { is_steady(steps, start) }
+}
+
+// Whether the water could go round unchanged while some stage has none of the substance left.
+pub spec fn can_run_out(steps: [Step]) -> Bool {
+  any start: Concentration {
+    carried(steps, start) == start
+      and any at, step in steps { step.pass(carried(steps[..at], start)).inside == 0 }
+  }
+}
+
 proof fn lap_narrows(steps: [Step], weak: Concentration, strong: Concentration) {
   require weak <= strong
   claim 0 <= carried(steps, strong) - carried(steps, weak) <= strong - weak
@@ -91,9 +103,7 @@ pub fn settle(steps: [Step]) -> List<Reading>? {
   }
 
   // It only gives up if there's no steady state to find.
-  claim if result is none {
-    every start: Concentration { not is_steady(steps, start) }
-  }
+  claim (result is not none) == has_steady_state(steps)
 
   lowest = lowest_unchanged(steps)
   found = readings_from(steps, lowest)
@@ -108,5 +118,6 @@ pub fn settle(steps: [Step]) -> List<Reading>? {
     return none
   }
 
+  prove is_steady(steps, lowest)
   found
 }

@@ -2,7 +2,10 @@
 import ./design { Biology, Design, Feed, Grams, intake_of }
 import ./hydraulics { Flow }
 import ./parts { Hundredths, Part, Tenths }
-import ./settling { all_add_no_more, resting, settle, settles_in_order, settles_under }
+import ./settling {
+  all_add_no_more, can_run_out, has_steady_state, keeps_rising, stays_empty, resting,
+  runs_out_at_rest, settle, settles_in_order, settles_under,
+}
 import ./treatment {
   Concentration, Effect, Reading, Step, adds_no_more, ceiling, is_bounded, pass_narrows,
   per_milligram,
@@ -106,12 +109,69 @@ pub fn steps_for(design: Design, load: Load, substance: Substance) -> List<Step>
   )
 }
 
+// What it means for a substance to settle, spelled out without the code that searches for it.
+pub spec fn can_settle(design: Design, load: Load, substance: Substance) -> Bool {
+  steps = steps_for(design, load, substance)
+  has_steady_state(steps) and not (substance == :oxygen and can_run_out(steps))
+}
+
+// What the water in one part holds, once it has stopped changing.
+pub spec fn held_in(design: Design, load: Load, at: Size, substance: Substance) -> Int {
+  require at < design.parts.size
+
+  resting(steps_for(design, load, substance), at).inside
+}
+
 // A reading for each part, or none if the waste keeps building up or the oxygen runs out.
 pub fn settled(design: Design, load: Load, substance: Substance) -> List<Reading>? {
   claim if result is some(readings) { readings.size == design.parts.size }
   claim result is none or result == settle(steps_for(design, load, substance))
+  claim (result is not none) == can_settle(design, load, substance)
+  claim if result is some(readings) {
+    every at in 0..design.parts.size { readings[at].inside == held_in(design, load, at, substance) }
+  }
 
+  // Water that's called settled has some oxygen in it, all the way round.
+  claim if substance == :oxygen and result is some(all) {
+    every reading in all { reading.inside > 0 }
+  }
+
+  proof runs_out_at_rest(steps_for(design, load, substance))
   found = try settle(steps_for(design, load, substance))
   if substance == :oxygen and found.any(reading => reading.inside == 0) { return none }
   found
+}
+
+// A loop with no way to put oxygen back is never called settled.
+pub proof fn oxygen_needs_a_source(design: Design, load: Load) {
+  require every part in design.parts {
+    part.model.kind is not :oxygen | :exchange
+      and (part.model.kind != :biofilter or part.figures.aeration == 0)
+  }
+
+  claim settled(design, load, :oxygen) is none
+
+  stays_empty(steps_for(design, load, :oxygen))
+}
+
+// Nor is one whose fish make a waste that nothing takes out, however little they make.
+pub proof fn waste_needs_a_way_out(design: Design, load: Load) {
+  require load.feed > 0 and every part in design.parts { part.model.kind != :exchange }
+
+  spec kinds = design.parts.map(part => part.model.kind)
+  claim if design.biology.ammonia > 0 and not kinds.has(:biofilter) {
+    settled(design, load, :ammonia) is none
+  }
+
+  claim if design.biology.solids > 0 and not kinds.has(:screen) {
+    settled(design, load, :solids) is none
+  }
+
+  if design.biology.ammonia > 0 and not kinds.has(:biofilter) {
+    keeps_rising(steps_for(design, load, :ammonia))
+  }
+
+  if design.biology.solids > 0 and not kinds.has(:screen) {
+    keeps_rising(steps_for(design, load, :solids))
+  }
 }

@@ -47,6 +47,15 @@ test "air alone never passes saturation" {
   expect leaving(tank_with([basin]), :oxygen) == "2.100 9.100"
 }
 
+test "oxygen has run out if the fish use exactly all of it" {
+  var design = tank_with([Part(1, :air_basin, 0)])
+  design.parts[1].figures.efficiency = 100
+  design.biology.saturation = 7.1
+  expect leaving(design, :oxygen) == "0.100 7.100"
+  design.biology.saturation = 7
+  expect leaving(design, :oxygen) == "unsettled"
+}
+
 test "nitrate settles where the drain carries off a day's worth" {
   // That's 1,680 g in 36 m³.
   design = tank_with([Part(1, :fixed_bed, 0, units: 2), Part(2, :water_exchange, 0)])

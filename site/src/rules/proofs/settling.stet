@@ -45,3 +45,44 @@ pub proof fn settles_under(steps: [Step]) {
 
   lap_stays_under(steps, ceiling - 1)
 }
+
+// No steady state is lower than the resting one, so that's the one to check for running out.
+pub proof fn runs_out_at_rest(steps: [Step]) {
+  claim can_run_out(steps) == any at in 0..steps.size { resting(steps, at).inside == 0 }
+
+  lowest = lowest_unchanged(steps)
+  prove every start: Concentration {
+    every at in 0..steps.size {
+      if carried(steps, start) == start {
+        resting(steps, at).inside <= steps[at].pass(carried(steps[..at], start)).inside
+      }
+    }
+  } by {
+    if lowest <= start {
+      lap_narrows(steps[..at], lowest, start)
+      pass_narrows(steps[at], carried(steps[..at], lowest), carried(steps[..at], start))
+    }
+  }
+}
+
+// If no stage puts a substance in, water that has none stays that way.
+pub proof fn stays_empty(steps: [Step]) {
+  require every step in steps { step.effect.pull == 0 and step.effect.change <= 0 }
+  claim carried(steps, 0) == 0
+  claim steps.is_empty() or can_run_out(steps)
+
+  if steps.size > 0 {
+    stays_empty(steps[..steps.size - 1])
+    prove steps[0].pass(carried(steps[..0], 0)).inside == 0
+  }
+}
+
+// If the first stage adds a substance and none takes it out, each lap leaves more of it.
+pub proof fn keeps_rising(steps: [Step]) {
+  require steps.size > 0 and steps[0].effect.change > 0
+  require every step in steps { step.effect.pull == 0 and step.effect.change >= 0 }
+  claim every start: Concentration { carried(steps, start) >= min(start + 1, ceiling) }
+  claim not has_steady_state(steps)
+
+  if steps.size > 1 { keeps_rising(steps[..steps.size - 1]) }
+}
