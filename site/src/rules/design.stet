@@ -92,6 +92,12 @@ pub fn intake_of(part: Part) -> Intake {
 pub fn station_of(part: Part) -> Station {
   claim result.level == part.level.units
   claim (result.pump is not none) == (part.model.kind == :pump)
+  claim match result.pump {
+    some(pump) => result.head == 0
+      and pump.shutoff == part.figures.head.units
+      and pump.free_flow == part.units * part.figures.flow.units
+    none => result.head == part.figures.head.units
+  }
 
   (level, head) = (part.level.units, part.figures.head.units)
   if part.model.kind != :pump { return Station { level, head } }

@@ -3,6 +3,8 @@
 import json { Json }
 import ./search { last_passing }
 
+part proofs/hydraulics
+
 pub const max_flow = 2_500_000
 
 // A flow is in tenths of a cubic meter an hour.
@@ -44,11 +46,19 @@ pub fn Profile.circulates(self) -> Bool {
 pub fn Pipework.friction(self, flow: Flow) -> Int {
   claim result >= 0 and (result > 0) == (flow > 0)
 
+  // The speed is 1000·flow / (9π·bore²) m/s, and π is taken as 3.1415 and 2g as 19.62. The loss is
+  // never understated, and is overstated by less than a centimeter and a thousandth.
+  spec above = @loss_factor.units * (flow * flow) * 1000 * (1000 * 10_000) * (1000 * 10_000)
+  spec below = 1962 * (9 * 31_415) * (9 * 31_415) * (@bore * @bore * (@bore * @bore))
+  claim result * below >= above and (result - 1) * below * 1000 < above * 1001
+
   area = @bore * @bore
   (638 * @loss_factor.units * (flow * flow)).ceil_div(area * area)
 }
 
 fn Pump.delivers(self, flow: Flow, lift: Int) -> Bool {
+  claim flow == 0 or result == is_under_curve(self, flow, lift)
+
   if flow > @free_flow or lift > @shutoff { return false }
   full = @free_flow * @free_flow
   lift <= 0 or lift * full <= @shutoff * (full - flow * flow)
@@ -74,13 +84,44 @@ fn leg_after(stations: [Station], at: Size, pipework: Pipework, flow: Flow) -> L
   if rise > 0 { :uphill(lift) } else if lift > 0 { :backs_up(lift) } else { :falls(-lift) }
 }
 
+// Whether a station has pumps, and their curve reaches the next inlet at this flow.
+pub spec fn can_pump(stations: [Station], at: Size, pipework: Pipework, flow: Flow) -> Bool {
+  require at < stations.size
+
+  stations[at].pump is some(pump)
+    and is_under_curve(pump, flow, rise_after(stations, at) + pipework.friction(flow))
+}
+
+spec fn is_under_curve(pump: Pump, flow: Flow, lift: Int) -> Bool {
+  full = pump.free_flow * pump.free_flow
+  flow <= pump.free_flow and lift * full <= pump.shutoff * (full - flow * flow)
+}
+
 // The flow that the pumps at one station could deliver, or none if it has no pumps.
 pub fn reach(stations: [Station], at: Size, pipework: Pipework) -> Flow? {
   require at < stations.size
+  claim (result is none) == (stations[at].pump is none)
+  claim if result is some(most) {
+    every flow: Flow {
+      flow == 0 or can_pump(stations, at, pipework, flow) == (flow <= most)
+    }
+  }
 
   pump = try stations[at].pump
   rise = rise_after(stations, at)
-  last_passing(0, pump.free_flow, flow => pump.delivers(flow, rise + pipework.friction(flow)))
+  found: Flow =
+    last_passing(0, pump.free_flow, flow => pump.delivers(flow, rise + pipework.friction(flow)))
+  prove every flow: Flow {
+    flow == 0 or can_pump(stations, at, pipework, flow) == (flow <= found)
+  } by {
+    if flow <= found {
+      less_is_easier(pump, pipework, rise, flow, found)
+    } else {
+      less_is_easier(pump, pipework, rise, found + 1, flow)
+    }
+  }
+
+  found
 }
 
 // The weakest pumps set the flow, and any others are throttled to match.
@@ -94,6 +135,19 @@ pub fn profile(stations: [Station], pipework: Pipework) -> Profile {
       next.level + next.head < here.level + (here.pump?.shutoff else 0)
     }
   }
+
+  claim every flow: Flow {
+    flow == 0
+      or (flow <= result.pumped_flow)
+        == ((any here in stations { here.pump is not none }) and every at, here in stations {
+          here.pump is none or can_pump(stations, at, pipework, flow)
+        })
+  }
+
+  claim result.circulates()
+    == (result.pumped_flow > 0 and every at, here in stations {
+      here.pump is not none or rise_after(stations, at) + pipework.friction(result.pumped_flow) <= 0
+    })
 
   reaches = List.filled_by(stations.size, at => reach(stations, at, pipework))
   flow = reaches.filter_map(it => it).min() else 0
