@@ -1,9 +1,9 @@
 // Where the water goes: how it gets from each part to the next, and how it splits and merges.
 import fields
 import extra/data_table
-import ../rules/design { Design, intake_of }
+import ../rules/design { Design }
 import ../rules/hydraulics { Flow, Leg }
-import ../rules/junctions { Node, Pipe, lay_pipes }
+import ../rules/junctions { Node, Pipe }
 import ../state
 import ../views/numbers { decimal, meters }
 import ./columns { plain_column }
@@ -64,7 +64,7 @@ fn label_of(pipe: Pipe) -> Text {
 }
 
 fn junctions_of(design: Design, flow: Flow) -> List<Junction> {
-  pipes = lay_pipes(design.parts.map(intake_of), flow).filter(pipe => pipe.flow > 0)
+  pipes = design.pipes(flow).filter(pipe => pipe.flow > 0)
   var found = List<Junction>()
   for at, part in design.parts {
     for (side, node) in [("Before", Node.split(at)), ("After", Node.merge(at))] {

@@ -1,7 +1,7 @@
 // Everything that the manager has entered.
 import json { Json }
-import ./hydraulics { Pipework, Profile, Pump, Station, max_flow, profile }
-import ./junctions { Intake }
+import ./hydraulics { Flow, Pipework, Profile, Pump, Station, max_flow, profile }
+import ./junctions { Intake, Pipe, flow_into, flow_out_of, Node, is_plumbed, lay_pipes }
 import ./parts { Hundredths, OxygenLevel, Part }
 
 pub const max_fish = 1_000_000
@@ -87,6 +87,29 @@ pub fn intake_of(part: Part) -> Intake {
     rated_flow: part.units * part.figures.flow.units,
     is_exchange: part.model.kind == :exchange,
   }
+}
+
+// Tanks and pumps take the whole flow, and other parts no more than was entered for their units.
+pub spec fn taken_by(part: Part, flow: Flow) -> Int {
+  if part.model.kind is :tanks | :pump {
+    flow
+  } else {
+    min(flow, part.units * part.figures.flow.units)
+  }
+}
+
+pub fn Design.pipes(self, flow: Flow) -> List<Pipe> {
+  claim every node: Node {
+    node is :drain | :supply or flow_into(result, node) == flow_out_of(result, node)
+  }
+
+  claim flow_into(result, :drain) == flow_out_of(result, :supply)
+  claim every at, part in @parts {
+    next = if at + 1 < @parts.size { at + 1 } else { 0 }
+    is_plumbed(result, at, next, part.model.kind == :exchange, taken_by(part, flow), flow)
+  }
+
+  lay_pipes(@parts.map(intake_of), flow)
 }
 
 pub fn station_of(part: Part) -> Station {

@@ -17,6 +17,28 @@ pub spec fn flow_out_of(pipes: [Pipe], node: Node) -> Int {
   pipes.sum(pipe => if pipe.from == node { Int(pipe.flow) } else { 0 })
 }
 
+pub spec fn flow_between(pipes: [Pipe], from: Node, to: Node) -> Int {
+  pipes.sum(pipe => if pipe.from == from and pipe.to == to { Int(pipe.flow) } else { 0 })
+}
+
+// Whether one stage's split and merge each pass `flow`, of which `through` takes the stage and the
+// rest takes the bypass, and the main pipe then carries it all to the next stage.
+pub spec fn is_plumbed(
+  pipes: [Pipe],
+  at: Int,
+  next: Int,
+  is_exchange: Bool,
+  through: Int,
+  flow: Int,
+) -> Bool {
+  flow_out_of(pipes, :split(at)) == flow
+    and flow_between(pipes, :split(at), if is_exchange { :drain } else { :vessel(at) }) == through
+    and flow_between(pipes, if is_exchange { :supply } else { :vessel(at) }, :merge(at)) == through
+    and flow_between(pipes, :split(at), :merge(at)) == flow - through
+    and flow_into(pipes, :merge(at)) == flow
+    and flow_between(pipes, :merge(at), :split(next)) == flow
+}
+
 // How much of the loop's flow goes through the stage, and not round it.
 pub fn Intake.share_of(self, flow: Flow) -> Flow {
   claim result <= flow and result <= @rated_flow
@@ -34,8 +56,19 @@ spec fn conveys(pipes: [Pipe], from: Node, to: Node, flow: Int) -> Bool {
   }
 }
 
+// Whether none of the pipes carries water for this stage.
+spec fn avoids(pipes: [Pipe], at: Int) -> Bool {
+  flow_out_of(pipes, :split(at)) == 0 and flow_into(pipes, :merge(at)) == 0 and every node: Node {
+    flow_between(pipes, :split(at), node) == 0
+      and flow_between(pipes, node, :merge(at)) == 0
+      and flow_between(pipes, :merge(at), node) == 0
+  }
+}
+
 fn pipes_round(intake: Intake, at: Int, next: Int, flow: Flow) -> List<Pipe> {
   claim conveys(result, :split(at), :split(next), flow)
+  claim is_plumbed(result, at, next, intake.is_exchange, min(flow, intake.rated_flow), flow)
+  claim every other: Int { other == at or avoids(result, other) }
 
   through = intake.share_of(flow)
   inlet: Node = if intake.is_exchange { :drain } else { :vessel(at) }
@@ -48,6 +81,13 @@ fn pipes_round(intake: Intake, at: Int, next: Int, flow: Flow) -> List<Pipe> {
   ]
 }
 
+spec fn serves(pipes: [Pipe], intakes: [Intake], at: Size, flow: Flow) -> Bool {
+  require at < intakes.size
+
+  next = if at + 1 < intakes.size { at + 1 } else { 0 }
+  is_plumbed(pipes, at, next, intakes[at].is_exchange, min(flow, intakes[at].rated_flow), flow)
+}
+
 pub fn lay_pipes(intakes: [Intake], flow: Flow) -> List<Pipe> {
   // Water flowing into each junction equals water flowing out.
   claim every node: Node {
@@ -57,9 +97,14 @@ pub fn lay_pipes(intakes: [Intake], flow: Flow) -> List<Pipe> {
   // The loop as a whole neither fills up nor empties.
   claim flow_into(result, :drain) == flow_out_of(result, :supply)
 
+  // The whole flow comes to every stage, which takes as much of it as it's rated for.
+  claim every at in 0..intakes.size { serves(result, intakes, at, flow) }
+
   var pipes = List<Pipe>()
   for at, intake in intakes {
     invariant conveys(pipes, :split(0), :split(if at < intakes.size { at } else { 0 }), flow)
+    invariant every later in at..intakes.size { avoids(pipes, later) }
+    invariant every done in 0..at { serves(pipes, intakes, done, flow) }
 
     next = if at + 1 < intakes.size { at + 1 } else { 0 }
     pipes += pipes_round(intake, at, next, flow)

@@ -45,6 +45,12 @@ fn Effect.on(self, before: Concentration) -> Concentration {
 }
 
 pub fn Step.pass(self, before: Concentration) -> Reading {
+  claim result.before == before
+
+  // What leaves the merge is what the stage and its bypass bring, rounded up to a nanogram a liter.
+  spec brought = result.inside * @through + before * (@flow - @through)
+  claim brought <= result.after * @flow < brought + @flow
+
   inside = @effect.on(before)
   Reading { before, inside, after: blend(inside, before, @through, @flow) }
 }

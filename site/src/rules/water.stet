@@ -1,6 +1,7 @@
 // Follows oxygen and waste round a design's loop.
 import ./design { Biology, Design, Feed, Grams, intake_of }
 import ./hydraulics { Flow }
+import ./junctions { is_plumbed }
 import ./parts { Hundredths, Part, Tenths }
 import ./settling {
   all_add_no_more, can_run_out, has_steady_state, keeps_rising, stays_empty, resting,
@@ -140,6 +141,15 @@ pub fn settled(design: Design, load: Load, substance: Substance) -> List<Reading
   found = try settle(steps_for(design, load, substance))
   if substance == :oxygen and found.any(reading => reading.inside == 0) { return none }
   found
+}
+
+// The water's figures are worked out from the flows in the pipes that the page lists.
+pub proof fn water_follows_the_pipes(design: Design, load: Load, substance: Substance) {
+  claim every at, step in steps_for(design, load, substance) {
+    next = if at + 1 < design.parts.size { at + 1 } else { 0 }
+    is_exchange = design.parts[at].model.kind == :exchange
+    is_plumbed(design.pipes(load.flow), at, next, is_exchange, step.through, step.flow)
+  }
 }
 
 // A loop with no way to put oxygen back is never called settled.
