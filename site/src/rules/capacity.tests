@@ -1,5 +1,5 @@
 import ./design { Biology, Limits, Stock }
-import ./farms { Farm }
+import ./farms { Farm, awkward_farm }
 import ./parts { Part }
 import ./samples { Sample }
 
@@ -49,6 +49,15 @@ test "every sample works, apart from the troubled one" {
 test "a stock is sound just if it's within the capacity" (farm: Farm) {
   design = farm.design()
   expect (verdict(design) == :sound) == (design.stock.fish <= (capacity(design) else 0))
+}
+
+test "an awkward farm is sound at its capacity, and not with one more fish" (seed: u32) {
+  var design = awkward_farm(seed)
+  most = capacity(design) else 0
+  design.stock.fish = max(most, 1)
+  expect (verdict(design) == :sound) == (most > 0)
+  design.stock.fish = most + 1
+  expect verdict(design) is :over_limit | :unsettled
 }
 
 test "extreme figures still get an answer" (

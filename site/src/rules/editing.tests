@@ -1,4 +1,4 @@
-import ./farms { Farm }
+import ./farms { Farm, awkward_farm }
 import ./samples { Sample }
 
 fn levels(design: Design?) -> List<Int>? { (try design).parts.map(part => Int(part.level.units)) }
@@ -22,6 +22,19 @@ test "leveling changes nothing but the levels after the tanks" (farm: Farm) {
   for at in 1..design.parts.size { mended.parts[at].level = design.parts[at].level }
 
   expect mended == design
+}
+
+test "leveling finds the same levels however the parts were moved, wherever the pumps are" (
+  seed: u32,
+) {
+  design = awkward_farm(seed)
+  var moved = copy design
+  for at in 1..design.parts.size {
+    // A second set of pumps is left where it was put.
+    if design.parts[at].model.kind != :pump { moved.parts[at].level = 10 }
+  }
+
+  expect leveled(moved) == design
 }
 
 test "any part can be added to the grow-out hall, and it still runs" {

@@ -1,7 +1,9 @@
 // Makes lifelike farms from generated numbers, since a design that's generated whole seldom runs.
-import ./design { Design, Stock }
-import ./hydraulics { Pipework }
-import ./parts { Model, Part }
+import random { Rng }
+import ./design { Biology, Design, Limits, Stock, max_parts }
+import ./hydraulics { LossFactor, Pipework }
+import ./leveling { leveled }
+import ./parts { Hundredths, Kind, Model, Part, Tenths }
 
 pub type Few = Int where 1 <= it <= 6
 
@@ -49,4 +51,63 @@ pub fn Farm.design(self) -> Design {
     stock: Stock { fish: 1 + Int(@fish) * 8, weight: 5, feed_rate: 1 },
     pipework: Pipework { bore: 400, loss_factor: 3 },
   }
+}
+
+// A loop that runs, and is less tidy than a Farm. It has up to three sets of pumps, anywhere. Its
+// pipes may be narrow, its falls have little to spare, and its parts may be missing or useless.
+pub fn awkward_farm(seed: Int) -> Design {
+  var rng = random.new(seed)
+  loop {
+    if leveled(draw_design(edit rng)) is some(design) { return design }
+  }
+}
+
+fn draw_design(edit rng: Rng) -> Design {
+  var kinds: List<Kind> = [:pump]
+  for kind in [Kind.screen, :biofilter, :oxygen, :exchange] {
+    if rng.chance(0.97) { kinds.push(kind) }
+  }
+
+  for kind in rng.sample([Kind.pump, :pump, :screen, :biofilter, :oxygen, :exchange], rng.below(4)) {
+    kinds.push(kind)
+  }
+
+  rng.shuffle(edit kinds)
+  var parts: List<Part> = [draw_part(edit rng, 0, :tanks)]
+  for kind in kinds { parts.push(draw_part(edit rng, u8(parts.size), kind)) }
+
+  Design {
+    parts,
+    stock: Stock { fish: rng.between(1, 600), weight: 5, feed_rate: 1 },
+    pipework: Pipework { bore: rng.between(100, 400), loss_factor: LossFactor.units(rng.between(10, 60)) },
+    biology: Biology {
+      oxygen: rng.between(200, 500),
+      ammonia: rng.between(20, 50),
+      solids: rng.between(150, 350),
+      bacteria_oxygen: Hundredths.units(rng.between(400, 500)),
+      saturation: Tenths.units(rng.between(80, 105)),
+    },
+    limits: Limits {
+      oxygen: Tenths.units(rng.between(40, 90)),
+      filter_oxygen: Tenths.units(rng.between(10, 50)),
+      ammonia: Hundredths.units(rng.between(20, 200)),
+      solids: Hundredths.units(rng.between(300, 3000)),
+      nitrate: Hundredths.units(rng.between(2000, 20_000)),
+    },
+  }
+}
+
+fn draw_part(edit rng: Rng, id: u8, kind: Kind) -> Part {
+  model = rng.choice(Model.all.filter(it => it.kind == kind)) else panic("each kind has a model")
+  var part = Part(id, model, 1.5, units: rng.between(1, 5))
+  match rng.below(30) {
+    0 => part.figures.efficiency = 0
+    1 => part.figures.rating = 0
+    2 | 3 => part.figures.efficiency = rng.between(1, 100)
+    4 | 5 => part.figures.rating = Hundredths.units(part.figures.rating.units / 10)
+    6 | 7 => part.figures.oxygen_target = Tenths.units(rng.between(30, 300))
+    else => {}
+  }
+
+  part
 }
