@@ -44,9 +44,15 @@ pub fn swap_model(edit design: Design, at: Size, model: Model) {
 pub fn set_units(edit design: Design, at: Size, units: Units) {
   require at < design.parts.size
 
-  was_running = design.profile().circulates()
+  before = design.profile()
   design.parts[at].units = units
-  if was_running { level_if_stopped(edit design) }
+  if not before.circulates() or design.profile().circulates() { return }
+  level_if_stopped(edit design)
+
+  // Round falls add lift, which can cost more flow than a new pump gives.
+  after = design.profile()
+  if after.circulates() and after.pumped_flow >= before.pumped_flow { return }
+  if leveled(design, step: 1) is some(closer) { design = closer }
 }
 
 fn level_if_stopped(edit design: Design) {

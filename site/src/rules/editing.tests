@@ -52,3 +52,30 @@ test "parts go where they're usually fitted, until the loop is full" {
   expect design.parts.map(part => part.id) == [0, 8, 1, 2, 3, 7, 4, 6, 5]
   expect add_part(edit design, :oxygen_box) is none and design.parts.size == 9
 }
+
+test "a new pump's flow isn't given away by rounding the falls" {
+  var design = Sample.broodstock.design()
+  design.pipework.bore = 200
+  design = leveled(design) else panic("the raceways can be leveled")
+  set_units(edit design, 3, 3)
+  expect design.profile().pumped_flow == 1939
+
+  // Falls of 50 cm would leave 178.2 m³/h, and 47 cm would back up. At 48 cm the pumps could lift
+  // 3.80 m at 880 × √(1 − 3.8 / 4) = 196.8 m³/h, but friction passes its 45 cm of that after 193.9.
+  set_units(edit design, 3, 4)
+  expect design.profile().legs
+    == [:falls(3), :falls(3), :falls(3), :pumped(380), :falls(3), :falls(3)]
+  expect design.profile().pumped_flow == 1939
+}
+
+test "changing a count moves nothing unless the loop would stop" (seed: u32, at: u8, units: Units) {
+  var design = awkward_farm(seed)
+  var counted = copy design
+  counted.parts[at % design.parts.size].units = units
+  set_units(edit design, at % design.parts.size, units)
+  expect design == counted or (design.profile().circulates() and not counted.profile().circulates())
+
+  for index in 1..design.parts.size { design.parts[index].level = counted.parts[index].level }
+
+  expect design == counted
+}

@@ -3,12 +3,14 @@ import ./design { Design, station_of }
 import ./parts { WaterLevel }
 
 // Gives the same design at levels where it runs, or none if none were found. The tanks stay put.
-pub fn leveled(design: Design) -> Design? {
+// Each fall is a multiple of `step` centimeters.
+pub fn leveled(design: Design, step: Int = 5) -> Design? {
+  require step is 1 | 5
   claim if result is some(found) { found.profile().circulates() }
 
   // Friction depends on the flow, which depends on the levels. So try steeper pipes until one
   // works.
-  for fall in 10..=300 by 5 {
+  for fall in 10..=300 by step {
     if stepped_down(copy design, fall) is some(attempt) and attempt.profile().circulates() {
       return attempt
     }
