@@ -1,5 +1,8 @@
+import json
 import test_tabs { css, open_tab }
-import ./steps { add_part, drawn_levels, drawn_parts, enter, headlines, status }
+import ./rules/parts { Part }
+import ./rules/samples { Sample }
+import ./steps { add_part, drawn_levels, drawn_parts, enter, headlines, open_sample, status }
 
 with test_tabs
 
@@ -120,4 +123,44 @@ test "each field changes its own figure, and no other" {
     enter(tab, field, expected[at])
     expect fields.map(it => tab.value(it)) == expected
   }
+}
+
+test "narrow pipes take the blame when another pump wouldn't help" {
+  tab = open_tab("/")
+  open_sample(tab, "Caviar raceways")
+  tab.click("Pipes")
+  enter(tab, "Bore mm", "200")
+  tab.click("Mend the levels")
+  tab.click("Parts")
+  tab.click("One more low-lift pump")
+  expect headlines(tab) == ["500 fish", "75.1 kg a day", "The pipes", "193.9 m³/h"]
+  expect tab.has_text(css("#culprit"), "They're too narrow for another pump to help.")
+  expect tab.count(css(".cap-tag")) == 0
+
+  // A fourth loses no fish. Its levels leave room for a fifth, so then the pump is rightly blamed.
+  tab.click("One more low-lift pump")
+  expect headlines(tab) == ["500 fish", "75.1 kg a day", "Low-lift pump", "193.9 m³/h"]
+  tab.click("One more low-lift pump")
+  expect headlines(tab)[0] == "511 fish"
+}
+
+test "two sets of pumps that give the same flow are both blamed" {
+  var design = Sample.grow_out.design()
+  design.limits.ammonia = 0.3
+  design.parts.insert(4, Part(9, :high_lift_pump, -7.2, units: 2))
+  tab = open_tab("/")
+  tab.store(:local, "design", json.encode(design))
+  expect headlines(tab)[2] == "All the pumps"
+  expect tab.has_text(css("#culprit"), "It takes another pump in each set to move more water.")
+}
+
+test "a filter that uses no ammonia is blamed, and not the pump" {
+  tab = open_tab("/")
+  tab.click("Moving bed")
+  enter(tab, "Ammonia used per pass %", "0")
+
+  // Only the drain is left, and 36 m³ a day at 1.2 mg/L is the ammonia from 1.23 kg of feed.
+  expect headlines(tab)[1..3] == ["1.2 kg a day", "Moving bed"]
+  expect tab.has_text(css("#culprit"), "One more of this part wouldn't help, so check its figures.")
+  expect tab.texts(css(".stage:has(.cap-tag) .name")) == ["Moving bed"]
 }

@@ -1,8 +1,9 @@
 // Finds how much can be fed, and which part stands in the way of more.
 import ./design { Design, Feed, max_feed, station_of }
-import ./hydraulics { Flow, reach }
+import ./editing { level_if_stopped, set_units }
+import ./hydraulics { Flow, max_bore, reach }
 import ./limits { Limit }
-import ./parts { Kind }
+import ./parts { Kind, Units }
 import ./search { last_passing }
 import ./settling { settle }
 import ./treatment { ceiling }
@@ -15,11 +16,14 @@ pub type Cause =
   | bypassed(at: Size)
   | starved(at: Size)
   | too_slow(at: Size)
+  | all_pumps
+  | narrow_pipes
+  | ineffective(at: Size)
 
 pub fn Cause.part(self) -> Size? {
   match self {
-    :missing(_) => none
-    :flat_out(at) | :bypassed(at) | :starved(at) | :too_slow(at) => at
+    :missing(_) | :all_pumps | :narrow_pipes => none
+    :flat_out(at) | :bypassed(at) | :starved(at) | :too_slow(at) | :ineffective(at) => at
   }
 }
 
@@ -59,8 +63,8 @@ pub table treated_by(substance: Substance) -> Kind {
   :nitrate => :exchange
 }
 
-// Why a limit breaks at this load. If every part that treats the substance has something in hand,
-// then the water isn't reaching them often enough, and that's down to the pumps.
+// Why a limit breaks at this load. A part can look busy when more of it wouldn't help, so each
+// suspect is tried before it's blamed.
 fn cause_of(design: Design, load: Load, limit: Limit) -> Cause {
   steps = steps_for(design, load, limit.substance)
   readings = settle(steps) else steps.map(step => step.pass(ceiling))
@@ -71,16 +75,43 @@ fn cause_of(design: Design, load: Load, limit: Limit) -> Cause {
 
   kind = treated_by(limit.substance)
   treating = positions_of(design, kind)
-  if treating.is_empty() { return :missing(kind) }
-  if treating.first_where(at => steps[at].effect.is_flat_out(readings[at].before)) is some(found) {
-    return :flat_out(found)
+  poorest = treating.min_by(at => (steps[at].effect.target, steps[at].effect.pull))
+    else return :missing(kind)
+
+  // Parts that do nothing are as good as missing.
+  if treating.all(at => steps[at].effect.pull == 0 or steps[at].effect.most == 0) {
+    return :ineffective(poorest)
   }
 
-  if treating.first_where(at => steps[at].through < load.flow) is some(found) {
-    return :bypassed(found)
+  flat_out = treating.filter(at => steps[at].effect.is_flat_out(readings[at].before))
+  bypassed = treating.filter(at => steps[at].through < load.flow)
+  var suspects = flat_out.map(at => Cause.flat_out(at)) + bypassed.map(at => Cause.bypassed(at))
+
+  // Otherwise the water may not be reaching those parts often enough.
+  suspects.extend([:too_slow(weakest_pump(design)), :all_pumps, :narrow_pipes])
+  suspects.first_where(cause => is_borne_out(copy design, cause, limit, load.feed))
+    else :ineffective(poorest)
+}
+
+// Whether the limit would allow this feed, once the cause had been dealt with.
+fn is_borne_out(take design: Design, cause: Cause, limit: Limit, feed: Feed) -> Bool {
+  match cause {
+    :flat_out(at) | :bypassed(at) | :too_slow(at) => {
+      // One more can't be tried in a stage that's full, so the blame stands.
+      set_units(edit design, at, Units.of(design.parts[at].units + 1) else return true)
+    }
+    :all_pumps => for at in positions_of(design, :pump) {
+      set_units(edit design, at, Units.of(design.parts[at].units + 1) else continue)
+    }
+    :narrow_pipes => {
+      design.pipework.bore = min(design.pipework.bore * 2, max_bore)
+      level_if_stopped(edit design)
+    }
+    :missing(_) | :starved(_) | :ineffective(_) => return false
   }
 
-  :too_slow(weakest_pump(design))
+  profile = design.profile()
+  profile.circulates() and limit.is_met(design, Load { flow: profile.pumped_flow, feed })
 }
 
 fn weakest_pump(design: Design) -> Size {

@@ -1,6 +1,7 @@
 import ./capacity { capacity }
 import ./design { Biology, Limits }
-import ./farms { Farm }
+import ./farms { Farm, awkward_farm }
+import ./leveling { leveled }
 import ./limits { room_for }
 import ./parts { Part }
 import ./samples { Sample }
@@ -24,6 +25,50 @@ expect blame_after(it => it.limits.filter_oxygen = 8) == (Limit.filter_oxygen, C
 
 expect blame_after(it => it.parts.retain(part => part.id != 1))
   == (Limit.solids, Cause.missing(:screen))
+
+// A part that does nothing is to blame, and not the pumps, even if it's bypassed too.
+expect blame_after(it => it.parts[3].figures.efficiency = 0)
+  == (Limit.ammonia, Cause.ineffective(3))
+
+expect blame_after(it => it.parts[3].figures.rating = 0) == (Limit.ammonia, Cause.ineffective(3))
+expect blame_after(it => it.parts[5].figures.efficiency = 0) == (Limit.oxygen, Cause.ineffective(5))
+
+// No number of cones that aim for 26 mg/L would reach 30.
+expect blame_after(it => it.limits.oxygen = 30) == (Limit.oxygen, Cause.ineffective(5))
+
+test "a stage that can't take another unit is still blamed" {
+  var design = Sample.grow_out.design()
+  design.parts[5].units = 50
+  design.parts[5].figures.flow = 1
+  expect bottleneck_of(design).cause == :bypassed(5)
+}
+
+test "a filter that works isn't excused by one that doesn't" {
+  var design = Sample.grow_out.design()
+  design.parts[3].units = 1
+  design.parts.insert(3, Part(9, :fixed_bed, 0))
+  design.parts[3].figures.rating = 0
+  design = leveled(design) else panic("the hall can be leveled")
+  expect bottleneck_of(design).cause == :flat_out(4)
+}
+
+test "the pipes are blamed once they're too narrow for another pump to help" {
+  var design = Sample.broodstock.design()
+  design.pipework.bore = 200
+  design = leveled(design) else panic("the raceways can be leveled")
+  expect bottleneck_of(design).cause == :too_slow(3)
+  set_units(edit design, 3, 3)
+  expect bottleneck_of(design).cause == :narrow_pipes
+}
+
+test "two sets of pumps that give the same flow share the blame" {
+  var design = Sample.grow_out.design()
+  design.limits.ammonia = 0.3
+
+  // Each lifts 7.10 m.
+  design.parts.insert(4, Part(9, :high_lift_pump, -7.2, units: 2))
+  expect bottleneck_of(design).cause == :all_pumps
+}
 
 test "of two pumps, it's the weaker that's too slow" {
   var design = Sample.grow_out.design()
@@ -53,6 +98,52 @@ test "another unit of the part that's blamed lets its limit take more feed" (far
   if found.cause is :starved(_) { return }
   design.parts[found.cause.part() else panic("a farm has every kind of part")].units += 1
   expect feed_cap(design, design.profile().pumped_flow, found.limit) > found.feed
+}
+
+// What this limit allows once each of these stages has one more unit, as the page would add it.
+fn cap_with_more(take design: Design, stages: [Size], limit: Limit) -> Feed {
+  for at in stages { set_units(edit design, at, design.parts[at].units + 1) }
+
+  cap_of(design, limit)
+}
+
+fn cap_of(design: Design, limit: Limit) -> Feed {
+  profile = design.profile()
+  if profile.circulates() { feed_cap(design, profile.pumped_flow, limit) } else { 0 }
+}
+
+test "what the page says of the blame is so, on an awkward farm" (seed: u32) {
+  set_time_limit(120s)
+  design = awkward_farm(seed)
+  Bottleneck { feed, limit, cause } = bottleneck_of(design)
+  pumps = positions_of(design, :pump)
+  treating = positions_of(design, treated_by(limit.substance))
+  match cause {
+    :flat_out(at) | :bypassed(at) =>
+      expect treating.has(at) and cap_with_more(design, [at], limit) > feed
+    :too_slow(at) => expect pumps.has(at) and cap_with_more(design, [at], limit) > feed
+    :all_pumps | :narrow_pipes => {
+      expect (pumps + treating).all(at => cap_with_more(design, [at], limit) <= feed)
+      expect (cap_with_more(design, pumps, limit) > feed) == (cause == :all_pumps)
+      if cause == :narrow_pipes {
+        var wider = copy design
+        wider.pipework.bore *= 2
+        expect cap_of(leveled(wider) else wider, limit) > feed
+      }
+    }
+    :ineffective(at) => {
+      expect treating.has(at) and treating.all(it => cap_with_more(design, [it], limit) <= feed)
+
+      // It's not a way to avoid an answer: the part does nothing, or aims under the limit.
+      (part, figures) = (design.parts[at], design.parts[at].figures)
+      aim = if part.model == :air_basin { design.biology.saturation } else { figures.oxygen_target }
+      expect figures.efficiency == 0
+        or figures.rating == 0
+        or (limit == :oxygen and aim <= design.limits.oxygen)
+    }
+    :missing(kind) => expect kind == treated_by(limit.substance) and treating.is_empty()
+    :starved(at) => expect limit == :filter_oxygen and design.parts[at].model.kind == :biofilter
+  }
 }
 
 test "the feed cap meets every limit at once, whatever the figures" (

@@ -55,6 +55,6 @@ pub fn set_units(edit design: Design, at: Size, units: Units) {
   if leveled(design, step: 1) is some(closer) { design = closer }
 }
 
-fn level_if_stopped(edit design: Design) {
+pub fn level_if_stopped(edit design: Design) {
   if not design.profile().circulates() and leveled(design) is some(mended) { design = mended }
 }

@@ -68,7 +68,10 @@ fn draw_design(edit rng: Rng) -> Design {
     if rng.chance(0.97) { kinds.push(kind) }
   }
 
-  for kind in rng.sample([Kind.pump, :pump, :screen, :biofilter, :oxygen, :exchange], rng.below(4)) {
+  for kind in rng.sample(
+    [Kind.pump, :pump, :screen, :biofilter, :oxygen, :exchange],
+    rng.below(4),
+  ) {
     kinds.push(kind)
   }
 
@@ -79,7 +82,10 @@ fn draw_design(edit rng: Rng) -> Design {
   Design {
     parts,
     stock: Stock { fish: rng.between(1, 600), weight: 5, feed_rate: 1 },
-    pipework: Pipework { bore: rng.between(100, 400), loss_factor: LossFactor.units(rng.between(10, 60)) },
+    pipework: Pipework {
+      bore: rng.between(100, 400),
+      loss_factor: LossFactor.units(rng.between(10, 60)),
+    },
     biology: Biology {
       oxygen: rng.between(200, 500),
       ammonia: rng.between(20, 50),

@@ -19,7 +19,9 @@ pub data Pump { free_flow: Flow, shutoff: Head }
 // Water leaves a station at `level`, and has to arrive `head` above that to get through it.
 pub data Station { level: Height, head: Head = 0, pump: Pump? = none }
 
-pub type Bore = Int where 50 <= it <= 2000
+pub const max_bore = 2000
+
+pub type Bore = Int where 50 <= it <= max_bore
 pub type LossFactor = Decimal(1) where 0.1 <= it <= 50
 
 // Every pipe has the same bore, in millimeters, and loses `loss_factor` velocity heads.

@@ -83,14 +83,20 @@ fn flow_problems(design: Design) -> List<Text> {
 pub fn culprit(design: Design, cause: Cause) -> Text {
   match cause {
     :missing(kind) => "No {noun(kind)}"
-    :flat_out(at) | :bypassed(at) | :starved(at) | :too_slow(at) => design.parts[at].model.title
+    :all_pumps => "All the pumps"
+    :narrow_pipes => "The pipes"
+    :flat_out(at) | :bypassed(at) | :starved(at) | :too_slow(at) | :ineffective(at) =>
+      design.parts[at].model.title
   }
 }
 
 pub table reason(cause: Cause) -> Str {
-  :missing(_)  => "Add that part to feed more."
-  :flat_out(_) => "This part reaches its daily rating."
-  :bypassed(_) => "Too little of the flow goes through this part."
-  :starved(_)  => "Its bacteria need more oxygen."
-  :too_slow(_) => "The water doesn't go round fast enough."
+  :missing(_)     => "Add that part to feed more."
+  :flat_out(_)    => "This part reaches its daily rating."
+  :bypassed(_)    => "Too little of the flow goes through this part."
+  :starved(_)     => "Its bacteria need more oxygen."
+  :too_slow(_)    => "The water doesn't go round fast enough."
+  :all_pumps      => "It takes another pump in each set to move more water."
+  :narrow_pipes   => "They're too narrow for another pump to help."
+  :ineffective(_) => "One more of this part wouldn't help, so check its figures."
 }
