@@ -1,8 +1,8 @@
 // Finds how much can be fed, and which part stands in the way of more.
-import ./design { Design, Feed, max_feed, station_of }
+import ./design { Design, Feed, FishCount, max_feed, station_of }
 import ./editing { level_if_stopped, set_units }
 import ./hydraulics { Flow, max_bore, reach }
-import ./limits { Limit }
+import ./limits { Limit, is_safe, less_feed_meets, meets_limits, room_for }
 import ./parts { Kind, Units }
 import ./search { last_passing }
 import ./settling { settle }
@@ -54,6 +54,39 @@ pub fn bottleneck(design: Design, flow: Flow) -> Bottleneck {
     limit,
     cause: cause_of(design, Load { flow, feed: min(feed + 1, max_feed) }, limit),
   }
+}
+
+// Any feed up to the cap meets all the limits on the water at once, and no more does.
+pub proof fn cap_is_exact(design: Design, load: Load) {
+  require load.feed > 0
+  claim if bottleneck(design, load.flow) returns found {
+    (load.feed <= found.feed) == every limit: Limit { limit.is_met(design, load) }
+  }
+
+  prove every limit: Limit {
+    limit.is_met(design, load) == (load.feed <= feed_cap(design, load.flow, limit))
+  } by {
+    cap = feed_cap(design, load.flow, limit)
+    if load.feed <= cap {
+      less_feed_meets(design, limit, load, Load { ..load, feed: cap })
+    } else {
+      less_feed_meets(design, limit, Load { ..load, feed: cap + 1 }, load)
+    }
+  }
+}
+
+// So the feed cap and the capacity agree: a stock is safe just if it fits, and eats within the cap.
+pub proof fn cap_sets_capacity(design: Design, fish: FishCount) {
+  require design.profile().circulates()
+
+  spec flow = design.profile().pumped_flow
+  claim if bottleneck(design, flow) returns found {
+    is_safe(design, fish)
+      == (fish <= room_for(design) and fish <= design.stock.fish_fed_by(found.feed))
+  }
+
+  cap_is_exact(design, Load { flow, feed: design.stock.feed_for(fish) })
+  prove meets_limits(design, fish) == is_safe(design, fish)
 }
 
 pub table treated_by(substance: Substance) -> Kind {

@@ -72,6 +72,8 @@ pub fn Stock.feed_for(self, fish: FishCount) -> Feed {
 
 // How many fish this much feed is enough for.
 pub fn Stock.fish_fed_by(self, feed: Feed) -> Int {
+  claim every fish: FishCount { (fish <= result) == (@feed_for(fish) <= feed) }
+
   feed * 1000 / (@weight.units * @feed_rate.units)
 }
 

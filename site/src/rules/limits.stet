@@ -2,8 +2,8 @@
 import ./design { Design, FishCount }
 import ./treatment { Reading }
 import ./water {
-  Load, Substance, can_settle, from_hundredths, from_tenths, held_in, less_feed_is_no_worse,
-  settled,
+  Load, Substance, can_settle, from_hundredths, from_tenths, held_in, is_lighter,
+  less_feed_is_no_worse, settled,
 }
 
 // The limits on the water, which all depend on how much is fed. Density is the only other.
@@ -103,4 +103,12 @@ pub proof fn fewer_are_safe(design: Design, few: FishCount, many: FishCount) {
   less_feed_is_no_worse(design, light, heavy, :ammonia)
   less_feed_is_no_worse(design, light, heavy, :solids)
   less_feed_is_no_worse(design, light, heavy, :nitrate)
+}
+
+// Nor does feeding less break any one limit, even while another is broken.
+pub proof fn less_feed_meets(design: Design, limit: Limit, light: Load, heavy: Load) {
+  require is_lighter(light, heavy)
+  claim if limit.is_met(design, heavy) { limit.is_met(design, light) }
+
+  less_feed_is_no_worse(design, light, heavy, limit.substance)
 }

@@ -41,7 +41,7 @@ proof fn step_is_milder(
 }
 
 proof fn less_is_nitrified(design: Design, light: Load, heavy: Load) {
-  require is_lighter(light, heavy) and settled(design, heavy, :ammonia) is not none
+  require is_lighter(light, heavy)
   claim every at in 0..design.parts.size {
     nitrified_by_each(design, light)[at] <= nitrified_by_each(design, heavy)[at]
   }
@@ -53,19 +53,19 @@ proof fn less_is_nitrified(design: Design, light: Load, heavy: Load) {
   }
 
   settles_in_order(mild, harsh)
-  prove settle(harsh) is not none
-  prove settle(mild) is not none
+  prove settle(harsh) is none or settle(mild) is not none
   prove every at in 0..design.parts.size {
     nitrified_by_each(design, light)[at] <= nitrified_by_each(design, heavy)[at]
   } by {
     pass_narrows(harsh[at], resting(mild, at).before, resting(harsh, at).before)
+    pass_narrows(harsh[at], resting(mild, at).before, ceiling)
     prove if design.parts[at].model.kind == :biofilter { mild[at] == harsh[at] }
   }
 }
 
 // If the water settles, then it settles with less feed too, with no less oxygen and no more waste.
 pub proof fn less_feed_is_no_worse(design: Design, light: Load, heavy: Load, substance: Substance) {
-  require is_lighter(light, heavy) and settled(design, heavy, :ammonia) is not none
+  require is_lighter(light, heavy)
   claim if settled(design, heavy, substance) is some(worse) {
     settled(design, light, substance) is some(better) and every at in 0..design.parts.size {
       if substance == :oxygen {
