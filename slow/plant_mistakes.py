@@ -1,0 +1,143 @@
+#!/usr/bin/env python3
+"""Plants mistakes in a clone of the last commit, one at a time, and sees that each is caught.
+
+Each names the proof or the test that has to catch it, which must pass without the mistake.
+Give a word to try only the mistakes whose titles have it.
+"""
+import subprocess
+import sys
+import tempfile
+from pathlib import Path
+
+
+def proof(*functions):
+    return ("prove", *functions)
+
+
+def test(file, word):
+    return ("test", f"site/src/{file}", "--only", word)
+
+
+# Each has a title, a file under site/src, the text to replace, its replacement and a check.
+MISTAKES = [
+    # These six once got past the tests.
+    ("the scale moves during a drag", "drawing/side_view.stet",
+     "Scale.fitting(state.at_rest.parts)", "Scale.fitting(state.current.parts)",
+     test("drawing.tests", "the scale holds still")),
+    ("filter oxygen is read after the bypass", "report/headroom.stet",
+     "watched.push(reading.inside)", "watched.push(reading.after)",
+     test("report.tests", "filter oxygen is the lowest")),
+    ("filter oxygen is read at the best filter", "report/headroom.stet",
+     "watched.min()", "watched.max()",
+     test("report.tests", "filter oxygen is the lowest")),
+    ("the levels table gives the wrong friction", "report/flows.stet",
+     "friction(state.profile.pumped_flow)", "friction(state.profile.pumped_flow / 2)",
+     test("report.tests", "the levels table")),
+    ("a pipe that backs up is told the wrong fall", "views/wording.stet",
+     "backs up. It needs {meters(short)}", "backs up. It needs {meters(short + 1)}",
+     test("report.tests", "the levels table")),
+    ("the stronger pump is blamed", "rules/bottleneck.stet",
+     "positions_of(design, :pump).min_by", "positions_of(design, :pump).max_by",
+     test("rules/bottleneck.tests", "of two pumps")),
+
+    ("oxygen never runs out", "rules/water.stet",
+     "reading => reading.inside == 0", "reading => reading.inside == ceiling",
+     proof("settled")),
+    ("a bypass hides that oxygen ran out", "rules/water.stet",
+     "reading => reading.inside == 0", "reading => reading.after == 0",
+     proof("settled")),
+    ("a waste at zero counts as running out", "rules/water.stet",
+     "if substance == :oxygen and found.any", "if found.any",
+     proof("settled")),
+    ("the verdict is for one fish", "rules/capacity.stet",
+     "Load { flow: profile.pumped_flow, feed: design.stock.feed_for(design.stock.fish) }",
+     "Load { flow: profile.pumped_flow, feed: design.stock.feed_for(1) }",
+     proof("load_on")),
+
+    ("pumps lift more than was entered", "rules/design.stet",
+     "shutoff: head }", "shutoff: min(head * 2, 10_000) }",
+     proof("station_of")),
+    ("a part needs no head", "rules/design.stet",
+     "return Station { level, head }", "return Station { level }",
+     proof("station_of")),
+    ("a fall needn't cover its friction", "rules/hydraulics.stet",
+     "else if lift > 0 {", "else if rise == 0 {",
+     proof("profile")),
+    ("the strongest pump sets the flow", "rules/hydraulics.stet",
+     "filter_map(it => it).min()", "filter_map(it => it).max()",
+     proof("profile")),
+    ("friction is understated", "rules/hydraulics.stet",
+     "(638 * @loss_factor", "(637 * @loss_factor",
+     proof("friction")),
+
+    ("no pipes are laid", "rules/junctions.stet",
+     "\n  pipes\n}", "\n  pipes.clear()\n  pipes\n}",
+     proof("lay_pipes")),
+    ("only one unit takes any flow", "rules/design.stet",
+     "rated_flow: part.units * part.figures.flow.units", "rated_flow: part.figures.flow.units",
+     proof("pipes")),
+    ("the water ignores the bypasses", "rules/water.stet",
+     "Step { effect, through, flow: load.flow }", "Step { effect, through, flow: through }",
+     proof("water_follows_the_pipes")),
+    ("a merge drops the bypassed water", "rules/treatment.stet",
+     "after: blend(inside, before, @through, @flow)", "after: inside",
+     proof("pass")),
+
+    ("bacteria breathe less than was entered", "rules/water.stet",
+     "nitrified * biology.bacteria_oxygen.units", "nitrified * min(biology.bacteria_oxygen.units, 457)",
+     test("rules/plain_model.tests", "each part does")),
+    ("a rating is spread over the whole flow", "rules/water.stet",
+     "most: rated_change(part, through)", "most: rated_change(part, load.flow)",
+     test("rules/plain_model.tests", "each part does")),
+    ("a suspect is blamed untried", "rules/bottleneck.stet",
+     "profile.circulates() and limit.is_met(", "not profile.circulates() or true or limit.is_met(",
+     test("rules/bottleneck.tests", "awkward farm")),
+    ("no suspect is ever blamed", "rules/bottleneck.stet",
+     "profile.circulates() and limit.is_met(", "profile.circulates() and false and limit.is_met(",
+     test("rules/bottleneck.tests", "awkward farm")),
+    ("a new pump's falls are rounded", "rules/editing.stet",
+     "leveled(design, step: 1)", "leveled(design, step: 5)",
+     test("rules/editing.tests", "a new pump")),
+    ("a field writes to the wrong limit", "views/forms.stet",
+     "it.limits.solids = value", "it.limits.nitrate = value",
+     test("parts.tests", "each label is on")),
+]
+
+
+def stet(folder, *arguments):
+    return subprocess.run(["stet", *arguments], cwd=folder, capture_output=True, text=True)
+
+
+def outcome(clone, file, right, wrong, check):
+    path = clone / "site/src" / file
+    source = path.read_text()
+    if source.count(right) != 1:
+        return "can't be planted, since the code has changed"
+    if stet(clone, *check).returncode != 0:
+        return "its check fails without it"
+
+    path.write_text(source.replace(right, wrong))
+    try:
+        compiled = stet(clone, "check")
+        if compiled.returncode != 0:
+            return f"doesn't compile\n{compiled.stdout}{compiled.stderr}"
+        return "caught" if stet(clone, *check).returncode != 0 else "MISSED"
+    finally:
+        path.write_text(source)
+
+
+def main():
+    word = sys.argv[1] if len(sys.argv) > 1 else ""
+    all_caught = True
+    with tempfile.TemporaryDirectory() as folder:
+        subprocess.run(["git", "clone", "-q", Path(__file__).resolve().parent.parent, folder], check=True)
+        for title, *mistake in MISTAKES:
+            if word in title:
+                result = outcome(Path(folder), *mistake)
+                print(f"{title}: {result}", flush=True)
+                all_caught &= result == "caught"
+
+    return 0 if all_caught else 1
+
+
+sys.exit(main())
