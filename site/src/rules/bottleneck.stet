@@ -70,6 +70,7 @@ pub proof fn cap_is_exact(design: Design, load: Load) {
     if load.feed <= cap {
       less_feed_meets(design, limit, load, Load { ..load, feed: cap })
     } else {
+      // If this feed met the limit, then so would a gram over the cap.
       less_feed_meets(design, limit, Load { ..load, feed: cap + 1 }, load)
     }
   }

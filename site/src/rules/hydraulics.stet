@@ -138,6 +138,7 @@ pub fn profile(stations: [Station], pipework: Pipework) -> Profile {
     }
   }
 
+  // The flow is the most that every pump can give.
   claim every flow: Flow {
     flow == 0
       or (flow <= result.pumped_flow)
@@ -146,6 +147,7 @@ pub fn profile(stations: [Station], pipework: Pipework) -> Profile {
         })
   }
 
+  // It goes round just if every fall covers the next head and the friction at that flow.
   claim result.circulates()
     == (result.pumped_flow > 0 and every at, here in stations {
       here.pump is not none or rise_after(stations, at) + pipework.friction(result.pumped_flow) <= 0

@@ -118,6 +118,5 @@ pub fn settle(steps: [Step]) -> List<Reading>? {
     return none
   }
 
-  prove is_steady(steps, lowest)
   found
 }

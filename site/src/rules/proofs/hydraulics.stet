@@ -4,8 +4,6 @@ part of hydraulics
 proof fn slower_loses_less(pipework: Pipework, slow: Flow, fast: Flow) {
   require slow <= fast
   claim pipework.friction(slow) <= pipework.friction(fast)
-
-  mul_monotonic(slow * slow, fast * fast, pipework.loss_factor.units)
 }
 
 // Pumps that can give one flow can give any smaller one.
@@ -16,6 +14,4 @@ proof fn less_is_easier(pump: Pump, pipework: Pipework, rise: Int, slow: Flow, f
   }
 
   slower_loses_less(pipework, slow, fast)
-  mul_monotonic(slow * slow, fast * fast, pump.shutoff)
-  mul_monotonic(pipework.friction(slow), pipework.friction(fast), pump.free_flow * pump.free_flow)
 }

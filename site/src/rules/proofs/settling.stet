@@ -71,10 +71,7 @@ pub proof fn stays_empty(steps: [Step]) {
   claim carried(steps, 0) == 0
   claim steps.is_empty() or can_run_out(steps)
 
-  if steps.size > 0 {
-    stays_empty(steps[..steps.size - 1])
-    prove steps[0].pass(carried(steps[..0], 0)).inside == 0
-  }
+  if steps.size > 0 { stays_empty(steps[..steps.size - 1]) }
 }
 
 // If the first stage adds a substance and none takes it out, each lap leaves more of it.

@@ -81,6 +81,8 @@ pub proof fn less_feed_is_no_worse(design: Design, light: Load, heavy: Load, sub
   (mild, harsh) = (steps_for(design, light, substance), steps_for(design, heavy, substance))
   prove every at in 0..mild.size { is_milder(mild[at], harsh[at], substance) } by {
     step_is_milder(design.parts[at], substance, design.biology, light, heavy, less[at], more[at])
+
+    // Ammonia and solids are worked out with nothing nitrified.
     step_is_milder(design.parts[at], substance, design.biology, light, heavy, 0, 0)
   }
 
