@@ -2,7 +2,7 @@ import json
 import test_tabs { css, open_tab }
 import ./rules/design { Biology, Design, Limits, Stock }
 import ./rules/hydraulics { Pipework }
-import ./rules/parts { Figures, Part }
+import ./rules/parts { Figures, Part, WaterLevel }
 import ./rules/samples { Sample }
 import ./steps { add_part, drawn_levels, drawn_parts, enter, headlines, open_sample, status }
 
@@ -229,4 +229,20 @@ test "a filter that uses no ammonia is blamed, and not the pump" {
   expect headlines(tab)[1..3] == ["1.2 kg a day", "Moving bed"]
   expect tab.has_text(css("#culprit"), "One more of this part wouldn't help, so check its figures.")
   expect tab.texts(css(".stage:has(.cap-tag) .name")) == ["Moving bed"]
+}
+
+test "setting the levels of a working loop doesn't make it fail" {
+  var design = Sample.broodstock.design()
+  design.pipework.bore = 200
+  design.stock.fish = 480
+  design.parts[3].units = 4
+  levels: List<WaterLevel> = [1.1, 0.42, -0.06, -0.54, 2.71, 1.63]
+  for at, level in levels { design.parts[at].level = level }
+
+  tab = open_tab("/")
+  tab.store(:local, "design", json.encode(design))
+  expect headlines(tab)[0] == "500 fish"
+  tab.click("Set levels")
+  expect status(tab) == ["The loop settles within every limit"]
+  expect headlines(tab)[0] == "500 fish" and tab.is_visible("The levels are already set.")
 }
