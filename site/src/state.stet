@@ -6,8 +6,7 @@ import widgets/toasts
 import ./rules/bottleneck { bottleneck }
 import ./rules/capacity { capacity, load_on, verdict }
 import ./rules/design { Design }
-import ./rules/editing { add_part, set_units, swap_model }
-import ./rules/leveling { leveled }
+import ./rules/editing { add_part, releveled, set_units, swap_model }
 import ./rules/parts { Model, Part, Units, WaterLevel }
 import ./rules/samples { Sample }
 import ./rules/treatment { Reading }
@@ -120,7 +119,7 @@ fn change_and_level(make_change: fn(edit Design)) {
 }
 
 pub fn set_levels() {
-  match leveled(@saved.value) {
+  match releveled(@saved.value) {
     none => toasts.show(
       "No levels were found that work. Try a stronger pump or wider pipes.",
       kind: :warning,

@@ -1,6 +1,7 @@
 // Changes to a design's list of parts.
-import ./design { Design, max_parts }
+import ./design { Design, FishCount, max_parts }
 import ./leveling { leveled }
+import ./limits { is_safe }
 import ./parts { Model, Part, Units, sample_figures }
 
 // Adds a part where it's usually fitted, and returns its id, or none if the loop is full.
@@ -57,4 +58,18 @@ pub fn set_units(edit design: Design, at: Size, units: Units) {
 
 pub fn level_if_stopped(edit design: Design) {
   if not design.profile().circulates() and leveled(design) is some(mended) { design = mended }
+}
+
+// What Set levels does. It gives none if the loop is stopped, and no levels were found for it.
+pub fn releveled(design: Design) -> Design? {
+  claim if result is some(found) { found.profile().circulates() }
+
+  // A loop that runs loses no flow, and can still hold any stock that it could before.
+  claim if design.profile().circulates() {
+    result is some(found)
+      and found.profile().pumped_flow >= design.profile().pumped_flow
+      and every fish: FishCount { not is_safe(design, fish) or is_safe(found, fish) }
+  }
+
+  leveled(design)
 }
