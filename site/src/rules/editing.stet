@@ -1,4 +1,5 @@
 // Changes to a design's list of parts.
+import ./capacity { capacity, capacity_is_exact }
 import ./design { Design, FishCount, max_parts }
 import ./leveling { leveled }
 import ./limits { is_safe }
@@ -71,5 +72,17 @@ pub fn releveled(design: Design) -> Design? {
       and every fish: FishCount { not is_safe(design, fish) or is_safe(found, fish) }
   }
 
-  leveled(design)
+  before = design.profile()
+  if not before.circulates() { return leveled(design) }
+  found = leveled(design) else return design
+
+  // More flow can mean fewer fish, since air strips extra oxygen out on each pass.
+  if found.profile().pumped_flow < before.pumped_flow { return design }
+  if (capacity(found) else 0) < (capacity(design) else 0) { return design }
+  prove every fish: FishCount { not is_safe(design, fish) or is_safe(found, fish) } by {
+    capacity_is_exact(design, fish)
+    capacity_is_exact(found, fish)
+  }
+
+  found
 }
