@@ -246,3 +246,13 @@ test "setting the levels of a working loop doesn't make it fail" {
   expect status(tab) == ["The loop settles within every limit"]
   expect headlines(tab)[0] == "500 fish" and tab.is_visible("The levels are already set.")
 }
+
+test "levels are mended when it's a second set of pumps that's misplaced" {
+  tab = open_tab("/")
+  add_part(tab, "Low-lift pump")
+  tab.click("High-lift pump")
+  enter(tab, "Water level m", each("5", "-9.9"))
+  expect status(tab)[0] == "Failing: the water doesn't go round"
+  tab.click("Mend the levels")
+  expect status(tab) == ["The loop settles within every limit"]
+}

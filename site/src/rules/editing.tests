@@ -16,6 +16,14 @@ test "no levels can mend a loop with no pump, or one that's too weak" {
   expect leveled(design) is none
 }
 
+test "a pump with little lift to spare can still be leveled" {
+  var design = Sample.grow_out.design()
+
+  // The parts need 5.40 m of head between them, so six falls of 10 cm would be too much.
+  design.parts[4].figures.head = 5.9
+  expect leveled(design) is not none
+}
+
 test "leveling changes nothing but the levels after the tanks" (farm: Farm) {
   design = farm.design()
   var mended = leveled(design) else panic("a farm can be leveled")
