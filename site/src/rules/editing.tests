@@ -1,4 +1,5 @@
-import ./farms { Farm, awkward_farm }
+import ./farms { Farm, awkward_farm, hand_leveled_farm }
+import ./parts { WaterLevel }
 import ./samples { Sample }
 
 fn levels(design: Design?) -> List<Int>? { (try design).parts.map(part => Int(part.level.units)) }
@@ -43,6 +44,20 @@ test "leveling finds the same levels however the parts were moved, wherever the 
   }
 
   expect leveled(moved) == design
+}
+
+test "a loop that once ran can be leveled again, wherever its parts have been moved" (
+  seed: u32,
+  moves: List<WaterLevel>,
+) {
+  set_time_limit(120s)
+  var moved = hand_leveled_farm(seed)
+  for at in 1..min(moves.size + 1, moved.parts.size) { moved.parts[at].level = moves[at - 1] }
+
+  var mended = leveled(moved) else panic("no levels were found")
+  for at in 1..moved.parts.size { mended.parts[at].level = moved.parts[at].level }
+
+  expect mended == moved
 }
 
 test "any part can be added to the grow-out hall, and it still runs" {

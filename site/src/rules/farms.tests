@@ -1,8 +1,8 @@
 // Makes lifelike farms from generated numbers, since a design that's generated whole seldom runs.
 import random { Rng }
-import ./design { Biology, Design, Limits, Stock, max_parts }
+import ./design { Biology, Design, Limits, Stock, max_parts, station_of }
 import ./hydraulics { LossFactor, Pipework }
-import ./leveling { leveled }
+import ./leveling { level_at, leveled }
 import ./parts { Hundredths, Kind, Model, Part, Tenths }
 
 pub type Few = Int where 1 <= it <= 6
@@ -60,6 +60,39 @@ pub fn awkward_farm(seed: Int) -> Design {
   loop {
     if leveled(draw_design(edit rng)) is some(design) { return design }
   }
+}
+
+// An awkward farm whose levels were set by hand, so that it owes nothing to the page's leveling.
+// Its falls are uneven, its tanks are at any height, and its pumps may be very weak or very strong.
+pub fn hand_leveled_farm(seed: Int) -> Design {
+  var rng = random.new(seed)
+  loop {
+    if draw_levels(edit rng, draw_design(edit rng)) is some(design)
+        and design.profile().circulates() {
+      return design
+    }
+  }
+}
+
+fn draw_levels(edit rng: Rng, take design: Design) -> Design? {
+  design.pipework.bore = rng.between(50, 400)
+  steepest = rng.choice([5, 50, 500]) else panic("there are three choices")
+  var level = rng.between(-1000, 1000)
+  for at in 0..design.parts.size {
+    if at > 0 { level -= station_of(design.parts[at]).head }
+    design.parts[at].level = try level_at(level)
+    if design.parts[at].model.kind == :pump {
+      if rng.chance(0.3) {
+        design.parts[at].figures.head = Hundredths.units(rng.between(1, 3000))
+      }
+
+      level += rng.between(0, design.parts[at].figures.head.units)
+    } else {
+      level -= rng.between(1, steepest)
+    }
+  }
+
+  design
 }
 
 fn draw_design(edit rng: Rng) -> Design {
