@@ -103,12 +103,12 @@ fn cause_of(design: Design, load: Load, limit: Limit) -> Cause {
   steps = steps_for(design, load, limit.substance)
   readings = settle(steps) else steps.map(step => step.pass(ceiling))
   if limit == :filter_oxygen
-      and positions_of(design, :biofilter).min_by(at => readings[at].inside) is some(filter) {
+      and design.positions_of(:biofilter).min_by(at => readings[at].inside) is some(filter) {
     return :starved(filter)
   }
 
   kind = treated_by(limit.substance)
-  treating = positions_of(design, kind)
+  treating = design.positions_of(kind)
   poorest = treating.min_by(at => (steps[at].effect.target, steps[at].effect.pull))
     else return :missing(kind)
 
@@ -134,7 +134,7 @@ fn is_borne_out(take design: Design, cause: Cause, limit: Limit, feed: Feed) -> 
       // One more can't be tried in a stage that's full, so the blame stands.
       set_units(edit design, at, Units.of(design.parts[at].units + 1) else return true)
     }
-    :all_pumps => for at in positions_of(design, :pump) {
+    :all_pumps => for at in design.positions_of(:pump) {
       set_units(edit design, at, Units.of(design.parts[at].units + 1) else continue)
     }
     :narrow_pipes => {
@@ -150,15 +150,6 @@ fn is_borne_out(take design: Design, cause: Cause, limit: Limit, feed: Feed) -> 
 
 fn weakest_pump(design: Design) -> Size {
   stations = design.parts.map(station_of)
-  positions_of(design, :pump).min_by(at => reach(stations, at, design.pipework) else 0)
+  design.positions_of(:pump).min_by(at => reach(stations, at, design.pipework) else 0)
     else panic("a loop that runs has a pump")
-}
-
-fn positions_of(design: Design, kind: Kind) -> List<Size> {
-  var found = List<Size>()
-  for at, part in design.parts {
-    if part.model.kind == kind { found.push(at) }
-  }
-
-  found
 }

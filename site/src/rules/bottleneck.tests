@@ -116,8 +116,8 @@ test "what the page says of the blame is so, on an awkward farm" (seed: u32) {
   set_time_limit(120s)
   design = awkward_farm(seed)
   Bottleneck { feed, limit, cause } = bottleneck_of(design)
-  pumps = positions_of(design, :pump)
-  treating = positions_of(design, treated_by(limit.substance))
+  pumps = design.positions_of(:pump)
+  treating = design.positions_of(treated_by(limit.substance))
   match cause {
     :flat_out(at) | :bypassed(at) =>
       expect treating.has(at) and cap_with_more(design, [at], limit) > feed

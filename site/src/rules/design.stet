@@ -2,7 +2,7 @@
 import json { Json }
 import ./hydraulics { Flow, Pipework, Profile, Pump, Station, max_flow, profile }
 import ./junctions { Intake, Pipe, flow_into, flow_out_of, Node, is_plumbed, lay_pipes }
-import ./parts { Hundredths, OxygenLevel, Part }
+import ./parts { Hundredths, Kind, OxygenLevel, Part }
 
 pub const max_fish = 1_000_000
 pub const max_parts = 9
@@ -81,6 +81,15 @@ pub fn Stock.fish_fed_by(self, feed: Feed) -> Int {
 pub fn Design.tank_liters(self) -> Int {
   tanks = @parts[0]
   tanks.units * tanks.figures.volume.units * 100
+}
+
+pub fn Design.positions_of(self, kind: Kind) -> List<Size> {
+  var found = List<Size>()
+  for at, part in @parts {
+    if part.model.kind == kind { found.push(at) }
+  }
+
+  found
 }
 
 pub fn intake_of(part: Part) -> Intake {

@@ -39,11 +39,11 @@ test "leveling finds the same levels however the parts were moved, wherever the 
   design = awkward_farm(seed)
   var moved = copy design
   for at in 1..design.parts.size {
-    // A second set of pumps is left where it was put.
+    // A second set of pumps is left where it was put, if even falls work with it there.
     if design.parts[at].model.kind != :pump { moved.parts[at].level = 10 }
   }
 
-  expect leveled(moved) == design
+  expect leveled(moved) is some(found) and found == leveled(design)
 }
 
 test "a loop that once ran can be leveled again, wherever its parts have been moved" (

@@ -6,10 +6,11 @@ import ./search { last_passing }
 part proofs/hydraulics
 
 pub const max_flow = 2_500_000
+pub const max_height = 1000
 
 // A flow is in tenths of a cubic meter an hour.
 pub type Flow = Int where 0 <= it <= max_flow
-pub type Height = Int where -1000 <= it <= 1000
+pub type Height = Int where -max_height <= it <= max_height
 pub type Head = Int where 0 <= it <= 10_000
 
 // A bank of pumps gives `free_flow` with nothing to lift, and stalls at `shutoff`. Between the two,
@@ -64,6 +65,18 @@ fn Pump.delivers(self, flow: Flow, lift: Int) -> Bool {
   if flow > @free_flow or lift > @shutoff { return false }
   full = @free_flow * @free_flow
   lift <= 0 or lift * full <= @shutoff * (full - flow * flow)
+}
+
+// The most that the pumps can lift this flow, or none if it's more than they give with no lift.
+pub fn Pump.lift_at(self, flow: Flow) -> Int? {
+  require flow >= 1
+  claim every lift: Int {
+    is_under_curve(self, flow, lift) == (result is some(most) and lift <= most)
+  }
+
+  if flow > @free_flow { return none }
+  full = @free_flow * @free_flow
+  @shutoff * (full - flow * flow) / full
 }
 
 // How far the next station's inlet is above this one's water. The last station feeds the first.

@@ -1,9 +1,10 @@
 // Sets the parts at heights that let the water fall, with little to spare.
 import ./design { Design, station_of }
+import ./fitting { fitted }
 import ./parts { WaterLevel }
 
 // Gives the same design at levels where it runs, or none if none were found. The tanks stay put.
-// Each fall is a multiple of `step` centimeters.
+// Even falls are tried first, in multiples of `step` centimeters.
 pub fn leveled(design: Design, step: Int = 5) -> Design? {
   require step is 1 | 5
   claim if result is some(found) { found.profile().circulates() }
@@ -16,7 +17,7 @@ pub fn leveled(design: Design, step: Int = 5) -> Design? {
     }
   }
 
-  none
+  fitted(design)
 }
 
 // Gives each gravity pipe this fall, working away from the tanks in both directions.
