@@ -91,6 +91,17 @@ test "a new pump's flow isn't given away by rounding the falls" {
   expect design.profile().pumped_flow == 1939
 }
 
+test "a sixth pump gives no less flow than five did" {
+  var design = Sample.broodstock.design()
+  design.pipework.bore = 150
+  design = leveled(design) else panic("the raceways can be leveled")
+  for units in 3..=5 { set_units(edit design, 3, units) }
+
+  expect design.profile().pumped_flow == 1149
+  set_units(edit design, 3, 6)
+  expect design.profile().circulates() and design.profile().pumped_flow >= 1149
+}
+
 test "changing a count moves nothing unless the loop would stop" (seed: u32, at: u8, units: Units) {
   var design = awkward_farm(seed)
   var counted = copy design
