@@ -1,4 +1,5 @@
 import ./farms { Farm, awkward_farm, hand_leveled_farm }
+import ./leveling { level_at }
 import ./parts { WaterLevel }
 import ./samples { Sample }
 
@@ -100,6 +101,27 @@ test "a sixth pump gives no less flow than five did" {
   expect design.profile().pumped_flow == 1149
   set_units(edit design, 3, 6)
   expect design.profile().circulates() and design.profile().pumped_flow >= 1149
+}
+
+test "another pump never lowers the flow, and only stops a loop that's out of height" (seed: u32) {
+  set_time_limit(120s)
+  var design = each(awkward_farm(seed), hand_leveled_farm(seed))
+  for _ in 0..6 {
+    for at in design.positions_of(:pump) {
+      before = design.profile().pumped_flow
+      set_units(edit design, at, design.parts[at].units + 1)
+      if not design.profile().circulates() {
+        for centimeters in -1000..=1000 {
+          design.parts[at].level = level_at(centimeters) else panic("that's the range of a level")
+          expect not design.profile().circulates()
+        }
+
+        return
+      }
+
+      expect design.profile().pumped_flow >= before
+    }
+  }
 }
 
 test "changing a count moves nothing unless the loop would stop" (seed: u32, at: u8, units: Units) {
