@@ -96,7 +96,7 @@ MISTAKES = [
      "profile.circulates() and limit.is_met(", "profile.circulates() and false and limit.is_met(",
      test("rules/bottleneck.tests", "awkward farm")),
     ("a new pump's falls are rounded", "rules/editing.stet",
-     "leveled(design, step: 1)", "leveled(design, step: 5)",
+     "match leveled(design, least_flow: before.pumped_flow)", "match leveled(design)",
      test("rules/editing.tests", "a new pump")),
     ("a field writes to the wrong limit", "views/forms.stet",
      "it.limits.solids = value", "it.limits.nitrate = value",

@@ -49,12 +49,10 @@ pub fn set_units(edit design: Design, at: Size, units: Units) {
   before = design.profile()
   design.parts[at].units = units
   if not before.circulates() or design.profile().circulates() { return }
-  level_if_stopped(edit design)
-
-  // Round falls add lift, which can cost more flow than a new pump gives.
-  after = design.profile()
-  if after.circulates() and after.pumped_flow >= before.pumped_flow { return }
-  if leveled(design, step: 1) is some(closer) { design = closer }
+  match leveled(design, least_flow: before.pumped_flow) {
+    some(mended) => design = mended
+    none => level_if_stopped(edit design)
+  }
 }
 
 pub fn level_if_stopped(edit design: Design) {
@@ -74,10 +72,9 @@ pub fn releveled(design: Design) -> Design? {
 
   before = design.profile()
   if not before.circulates() { return leveled(design) }
-  found = leveled(design) else return design
+  found = leveled(design, least_flow: before.pumped_flow) else return design
 
   // More flow can mean fewer fish, since air strips extra oxygen out on each pass.
-  if found.profile().pumped_flow < before.pumped_flow { return design }
   if (capacity(found) else 0) < (capacity(design) else 0) { return design }
   prove every fish: FishCount { not is_safe(design, fish) or is_safe(found, fish) } by {
     capacity_is_exact(design, fish)

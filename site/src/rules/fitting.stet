@@ -14,9 +14,14 @@ data Room {
 }
 
 pub fn fitted(design: Design) -> Design? {
-  flow: Flow = last_passing(0, max_flow, it => room_at(design, it) is not none)
-  if flow == 0 { return none }
-  room = room_at(design, flow) else panic("the search found room at this flow")
+  claim if result is some(found) { found.profile().circulates() }
+
+  flow: Flow = last_passing(
+    1,
+    max_flow,
+    it => Flow.of(it) is some(tried) and room_at(design, tried) is not none,
+  )
+  room = try room_at(design, flow)
 
   // The pipes back up unless some pump is held to this flow, by having to lift all that it can.
   // The weakest needs the least height for that.
@@ -29,6 +34,8 @@ pub fn fitted(design: Design) -> Design? {
 }
 
 fn room_at(design: Design, flow: Flow) -> Room? {
+  require flow >= 1
+
   stations = design.parts.map(station_of)
   var rises = List<Int>()
   for at, here in stations {

@@ -1,13 +1,30 @@
 // Sets the parts at heights that let the water fall, with little to spare.
 import ./design { Design, station_of }
 import ./fitting { fitted }
+import ./hydraulics { Flow }
 import ./parts { WaterLevel }
 
-// Gives the same design at levels where it runs, or none if none were found. The tanks stay put.
-// Even falls are tried first, in multiples of `step` centimeters.
-pub fn leveled(design: Design, step: Int = 5) -> Design? {
-  require step is 1 | 5
-  claim if result is some(found) { found.profile().circulates() }
+// Gives the same design at levels where it runs with at least this flow, or none if none were
+// found. The tanks stay put.
+pub fn leveled(design: Design, least_flow: Flow = 1) -> Design? {
+  claim if result is some(found) {
+    found.profile().circulates() and found.profile().pumped_flow >= least_flow
+  }
+
+  // Even, round falls are the easiest to build, but they add lift, which costs flow.
+  for step in [5, 1] {
+    if evenly_leveled(design, step) is some(even) and even.profile().pumped_flow >= least_flow {
+      return even
+    }
+  }
+
+  closest = try fitted(design)
+  if closest.profile().pumped_flow >= least_flow { closest } else { none }
+}
+
+// Gives every gravity pipe the same fall, which is a multiple of `step` centimeters.
+fn evenly_leveled(design: Design, step: Int) -> Design? {
+  require step >= 1
 
   // Friction depends on the flow, which depends on the levels. So try steeper pipes until one
   // works.
@@ -17,7 +34,7 @@ pub fn leveled(design: Design, step: Int = 5) -> Design? {
     }
   }
 
-  fitted(design)
+  none
 }
 
 // Gives each gravity pipe this fall, working away from the tanks in both directions.
