@@ -43,6 +43,14 @@ test "a stage that can't take another unit is still blamed" {
   expect bottleneck_of(design).cause == :bypassed(5)
 }
 
+test "a full stage isn't said to be too small when no more of it would help" {
+  var design = Sample.grow_out.design()
+  design.parts[5].units = 50
+  design.parts[5].figures.flow = 1
+  design.limits.oxygen = 30
+  expect bottleneck_of(design).cause == :ineffective(5)
+}
+
 test "a filter that works isn't excused by one that doesn't" {
   var design = Sample.grow_out.design()
   design.parts[3].units = 1
