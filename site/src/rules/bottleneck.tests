@@ -1,9 +1,10 @@
 import ./capacity { capacity }
 import ./design { Biology, Limits }
 import ./farms { Farm, awkward_farm }
+import ./fitting { fitted }
 import ./leveling { leveled }
 import ./limits { room_for }
-import ./parts { Part }
+import ./parts { Hundredths, Part, Tenths }
 import ./samples { Sample }
 
 fn bottleneck_of(design: Design) -> Bottleneck { bottleneck(design, design.profile().pumped_flow) }
@@ -151,6 +152,27 @@ test "what the page says of the blame is so, on an awkward farm" (seed: u32) {
     }
     :missing(kind) => expect kind == treated_by(limit.substance) and treating.is_empty()
     :starved(at) => expect limit == :filter_oxygen and design.parts[at].model.kind == :biofilter
+  }
+}
+
+test "a full stage is only said to be too small if a larger one would take more feed" (seed: u32) {
+  set_time_limit(120s)
+  var design = awkward_farm(seed)
+
+  // This is much the same farm, with fifty small units in each stage.
+  for at in 1..design.parts.size {
+    Part { units, figures, .. } = copy design.parts[at]
+    design.parts[at].units = 50
+    design.parts[at].figures.flow = Tenths.units(max(figures.flow.units * units / 50, 1))
+    design.parts[at].figures.rating = Hundredths.units(figures.rating.units * units / 50)
+  }
+
+  if not design.profile().circulates() { return }
+  Bottleneck { feed, limit, cause } = bottleneck_of(design)
+  if cause is :flat_out(at) | :bypassed(at) | :too_slow(at) {
+    design.parts[at].figures.flow *= 2
+    design.parts[at].figures.rating *= 2
+    expect cap_of(design, limit) > feed or cap_of(fitted(design) else design, limit) > feed
   }
 }
 
