@@ -1,9 +1,9 @@
 // Finds how much can be fed, and which part stands in the way of more.
 import ./design { Design, Feed, FishCount, max_feed, station_of }
-import ./editing { level_if_stopped, set_units }
+import ./editing { enlarge, level_if_stopped }
 import ./hydraulics { Flow, max_bore, reach }
 import ./limits { Limit, is_safe, less_feed_meets, meets_limits, room_for }
-import ./parts { Kind, Units }
+import ./parts { Kind }
 import ./search { last_passing }
 import ./settling { settle }
 import ./treatment { ceiling }
@@ -130,13 +130,8 @@ fn cause_of(design: Design, load: Load, limit: Limit) -> Cause {
 // Whether the limit would allow this feed, once the cause had been dealt with.
 fn is_borne_out(take design: Design, cause: Cause, limit: Limit, feed: Feed) -> Bool {
   match cause {
-    :flat_out(at) | :bypassed(at) | :too_slow(at) => {
-      // One more can't be tried in a stage that's full, so the blame stands.
-      set_units(edit design, at, Units.of(design.parts[at].units + 1) else return true)
-    }
-    :all_pumps => for at in design.positions_of(:pump) {
-      set_units(edit design, at, Units.of(design.parts[at].units + 1) else continue)
-    }
+    :flat_out(at) | :bypassed(at) | :too_slow(at) => enlarge(edit design, at)
+    :all_pumps => for at in design.positions_of(:pump) { enlarge(edit design, at) }
     :narrow_pipes => {
       design.pipework.bore = min(design.pipework.bore * 2, max_bore)
       level_if_stopped(edit design)

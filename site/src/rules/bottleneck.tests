@@ -1,10 +1,11 @@
 import ./capacity { capacity }
 import ./design { Biology, Limits }
+import ./editing { set_units }
 import ./farms { Farm, awkward_farm }
 import ./fitting { fitted }
 import ./leveling { leveled }
 import ./limits { room_for }
-import ./parts { Hundredths, Part, Tenths }
+import ./parts { Figures, Hundredths, Part, Tenths }
 import ./samples { Sample }
 
 fn bottleneck_of(design: Design) -> Bottleneck { bottleneck(design, design.profile().pumped_flow) }
@@ -170,10 +171,16 @@ test "a full stage is only said to be too small if a larger one would take more 
   if not design.profile().circulates() { return }
   Bottleneck { feed, limit, cause } = bottleneck_of(design)
   if cause is :flat_out(at) | :bypassed(at) | :too_slow(at) {
-    design.parts[at].figures.flow *= 2
-    design.parts[at].figures.rating *= 2
-    expect cap_of(design, limit) > feed or cap_of(fitted(design) else design, limit) > feed
+    // Twice the pumps may be more than any levels can hold back, so a small step counts too.
+    expect [102, 200].any(percent => cap_when_scaled(copy design, at, percent, limit) > feed)
   }
+}
+
+fn cap_when_scaled(take design: Design, at: Size, percent: Int, limit: Limit) -> Feed {
+  Figures { flow, rating, .. } = copy design.parts[at].figures
+  design.parts[at].figures.flow = Tenths.units((flow.units * percent).ceil_div(100))
+  design.parts[at].figures.rating = Hundredths.units((rating.units * percent).ceil_div(100))
+  max(cap_of(design, limit), cap_of(fitted(design) else design, limit))
 }
 
 test "the feed cap meets every limit at once, whatever the figures" (

@@ -1,9 +1,10 @@
 // Changes to a design's list of parts.
 import ./capacity { capacity, capacity_is_exact }
 import ./design { Design, FishCount, max_parts }
+import ./hydraulics { Profile }
 import ./leveling { leveled }
 import ./limits { is_safe }
-import ./parts { Model, Part, Units, sample_figures }
+import ./parts { DailyRating, Hundredths, Model, Part, Tenths, UnitFlow, Units, sample_figures }
 
 // Adds a part where it's usually fitted, and returns its id, or none if the loop is full.
 pub fn add_part(edit design: Design, model: Model) -> u8? {
@@ -48,6 +49,31 @@ pub fn set_units(edit design: Design, at: Size, units: Units) {
 
   before = design.profile()
   design.parts[at].units = units
+  keep_flowing(edit design, before)
+}
+
+// Gives a stage one more unit. If it's full, its units grow by that much between them.
+pub fn enlarge(edit design: Design, at: Size) {
+  require at < design.parts.size
+
+  before = design.profile()
+  var part = copy design.parts[at]
+  if Units.of(part.units + 1) is some(units) {
+    part.units = units
+  } else {
+    // A figure that's near the most that can be entered stays as it is.
+    (flow, rating) = (part.figures.flow, part.figures.rating)
+    part.figures.flow = UnitFlow.of(flow + Tenths.units(flow.units.ceil_div(part.units))) else flow
+    part.figures.rating =
+      DailyRating.of(rating + Hundredths.units(rating.units.ceil_div(part.units))) else rating
+  }
+
+  design.parts[at] = part
+  keep_flowing(edit design, before)
+}
+
+// If a change stopped the loop, this looks for levels that give it the flow that it had.
+fn keep_flowing(edit design: Design, before: Profile) {
   if not before.circulates() or design.profile().circulates() { return }
   match leveled(design, least_flow: before.pumped_flow) {
     some(mended) => design = mended
