@@ -256,3 +256,15 @@ test "levels are mended when it's a second set of pumps that's misplaced" {
   tab.click("Mend the levels")
   expect status(tab) == ["The loop settles within every limit"]
 }
+
+test "when a filter is short of oxygen, the part that's named is one that would help" {
+  tab = open_tab("/")
+  tab.click("Limits")
+  enter(tab, "Least filter oxygen mg/L", "6")
+  tab.click("Parts")
+  before = headlines(tab)
+  expect tab.has_text(css("#culprit"), "The filter oxygen limit goes first.")
+  tab.click("One more {before[2].lower_ascii()}")
+  expect headlines(tab)[1] != before[1]
+  expect before[2] == "Oxygen cone"
+}
