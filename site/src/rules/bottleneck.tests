@@ -124,7 +124,10 @@ fn cap_of(design: Design, limit: Limit) -> Feed {
 
 test "what the page says of the blame is so, on an awkward farm" (seed: u32) {
   set_time_limit(120s)
-  design = awkward_farm(seed)
+  var design = awkward_farm(seed)
+
+  // Otherwise the limit on filter oxygen seldom goes first.
+  if each(false, true) { design.limits.filter_oxygen = design.limits.oxygen }
   Bottleneck { feed, limit, cause } = bottleneck_of(design)
   pumps = design.positions_of(:pump)
   treating = design.positions_of(treated_by(limit.substance))
@@ -152,7 +155,10 @@ test "what the page says of the blame is so, on an awkward farm" (seed: u32) {
         or (limit == :oxygen and aim <= design.limits.oxygen)
     }
     :missing(kind) => expect kind == treated_by(limit.substance) and treating.is_empty()
-    :starved(at) => expect limit == :filter_oxygen and design.parts[at].model.kind == :biofilter
+    :starved(at) => {
+      expect limit == :filter_oxygen and design.parts[at].model.kind == :biofilter
+      expect (pumps + treating).all(it => cap_with_more(design, [it], limit) <= feed)
+    }
   }
 }
 
