@@ -102,11 +102,6 @@ pub table treated_by(substance: Substance) -> Kind {
 fn cause_of(design: Design, load: Load, limit: Limit) -> Cause {
   steps = steps_for(design, load, limit.substance)
   readings = settle(steps) else steps.map(step => step.pass(ceiling))
-  if limit == :filter_oxygen
-      and design.positions_of(:biofilter).min_by(at => readings[at].inside) is some(filter) {
-    return :starved(filter)
-  }
-
   kind = treated_by(limit.substance)
   treating = design.positions_of(kind)
   poorest = treating.min_by(at => (steps[at].effect.target, steps[at].effect.pull))
@@ -123,8 +118,16 @@ fn cause_of(design: Design, load: Load, limit: Limit) -> Cause {
 
   // Otherwise the water may not be reaching those parts often enough.
   suspects.extend([:too_slow(weakest_pump(design)), :all_pumps, :narrow_pipes])
-  suspects.first_where(cause => is_borne_out(copy design, cause, limit, load.feed))
-    else :ineffective(poorest)
+  if suspects.first_where(it => is_borne_out(copy design, it, limit, load.feed)) is some(cause) {
+    return cause
+  }
+
+  if limit == :filter_oxygen
+      and design.positions_of(:biofilter).min_by(at => readings[at].inside) is some(filter) {
+    return :starved(filter)
+  }
+
+  :ineffective(poorest)
 }
 
 // Whether the limit would allow this feed, once the cause had been dealt with.

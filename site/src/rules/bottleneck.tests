@@ -23,7 +23,8 @@ expect blame_after(it => it.parts[1].figures.flow = 20) == (Limit.solids, Cause.
 expect blame_after(it => it.parts[3].units = 1) == (Limit.ammonia, Cause.flat_out(3))
 expect blame_after(it => it.limits.nitrate = 10) == (Limit.nitrate, Cause.bypassed(2))
 expect blame_after(it => it.limits.ammonia = 0.3) == (Limit.ammonia, Cause.too_slow(4))
-expect blame_after(it => it.limits.filter_oxygen = 8) == (Limit.filter_oxygen, Cause.starved(3))
+expect blame_after(it => it.limits.filter_oxygen = 8) == (Limit.filter_oxygen, Cause.bypassed(5))
+expect blame_after(it => it.limits.filter_oxygen = 30) == (Limit.filter_oxygen, Cause.starved(3))
 
 expect blame_after(it => it.parts.retain(part => part.id != 1))
   == (Limit.solids, Cause.missing(:screen))
@@ -127,7 +128,8 @@ test "what the page says of the blame is so, on an awkward farm" (seed: u32) {
   var design = awkward_farm(seed)
 
   // Otherwise the limit on filter oxygen seldom goes first.
-  if each(false, true) { design.limits.filter_oxygen = design.limits.oxygen }
+  (drawn, tanks) = (design.limits.filter_oxygen, design.limits.oxygen)
+  design.limits.filter_oxygen = each(drawn, tanks, tanks * 2)
   Bottleneck { feed, limit, cause } = bottleneck_of(design)
   pumps = design.positions_of(:pump)
   treating = design.positions_of(treated_by(limit.substance))
