@@ -114,3 +114,32 @@ test "the water table has what leaves each stage, after its bypass" {
   expect rows(tab)[0] == "Round tank | 6.82 | 0.82 | 7.0 | 57.5"
   expect rows(tab)[5..] == ["Oxygen cone | 11.76 | 0.32 | 3.5 | 57.5"]
 }
+
+test "a figure that's close to its limit is shown on the right side of it" {
+  tab = open_tab("/")
+  tab.click("Stock")
+
+  // These make 15,087.5 g of solids a day, and 50.423% of 4,255.2 m³ takes that out at 7.032 mg/L.
+  enter(tab, "Number of fish", "1207")
+  tab.click("Limits")
+  enter(tab, "Most solids mg/L", "7.02")
+  expect rows(tab)[3].starts_with("Solids | 7.03 mg/L | ≤ 7.02 | Broken")
+  expect tab.texts(css(".lane .outside")) == ["7.03 ✕"]
+}
+
+test "a filter that's marked as short of oxygen shows the figure that's short" {
+  var design = Sample.grow_out.design()
+  design.parts[1] = Part(1, :fixed_bed, 1.0)
+  design.limits.filter_oxygen = 6
+  tab = open_tab("/")
+  tab.store(:local, "design", json.encode(design))
+  expect tab.texts(css(".tint-oxygen .outside")) == ["6.20 (5.29 ✕)"]
+}
+
+test "fish that eat more than the cap aren't shown as eating the same" {
+  tab = open_tab("/")
+  tab.click("Stock")
+  enter(tab, "Number of fish", "617")
+  enter(tab, "Weight of each kg", "10.01")
+  expect tab.texts(css("#feed-cap dd")) == ["61.7 kg a day", "Your fish eat 61.762 kg a day."]
+}
