@@ -1,5 +1,6 @@
 import json
 import test_tabs { BrowserTab, css, open_tab }
+import ./rules/design { Limits }
 import ./rules/parts { Part }
 import ./rules/samples { Sample }
 import ./steps { enter, headlines }
@@ -142,4 +143,36 @@ test "fish that eat more than the cap aren't shown as eating the same" {
   enter(tab, "Number of fish", "617")
   enter(tab, "Weight of each kg", "10.01")
   expect tab.texts(css("#feed-cap dd")) == ["61.7 kg a day", "Your fish eat 61.762 kg a day."]
+}
+
+fn number_in(text: Str) -> F64 {
+  text.words().list().filter_map(word => word.to_float()).first() else panic("there's no number")
+}
+
+test "a reader who compares each figure with its limit gets the page's result" {
+  set_time_limit(120s)
+  var design = Sample.grow_out.design()
+
+  // The stock passes each of these on its way up.
+  design.limits = Limits {
+    oxygen: 6.8,
+    filter_oxygen: 5.5,
+    ammonia: 0.82,
+    solids: 7.02,
+    nitrate: each(57.52, 57.58),
+    density: 50,
+  }
+
+  tab = open_tab("/")
+  for fish in 1198..=1208 {
+    design.stock.fish = fish
+    tab.store(:local, "design", json.encode(design))
+    for row in rows(tab) {
+      [_, now, bound, result, _] = row.split_text(" | ").list() else panic("there are five columns")
+      (figure, limit) = (number_in(now), number_in(bound))
+      expect (result == "Met")
+        == if bound.starts_with("≥") { figure >= limit } else { figure <= limit }
+      if fish is 1198 | 1208 { expect (result == "Met") == (fish == 1198) }
+    }
+  }
 }
