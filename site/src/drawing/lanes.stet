@@ -53,10 +53,18 @@ view Chart(substance: Substance, readings: [Reading], frames: [Frame]) {
     d="M{frames[0].left} {-limits[0].bound(design) * tallest / full_scale} h{frames[0].width}"
   />
   for at, reading in readings key at {
-    is_outside = limits.any(it => it.applies_at(design, at) and not it.allows(design, reading))
+    watching = limits.first_where(it => it.applies_at(design, at))
+    is_outside = watching is some(limit) and not limit.allows(design, reading)
+    checked = milligrams(reading.inside, substance, limit: watching?.bound(design))
+    leaving = milligrams(reading.after, substance)
     <text class="figure" class.outside={is_outside} x={frames[at].middle()} y={-tallest - 5}>
-      {milligrams(reading.after, substance)}
-      if is_outside { " ✕" }
+      // A limit is checked before any bypassed water has mixed back in.
+      match (reading.inside == reading.after, is_outside) {
+        (true, false) => "{checked}"
+        (true, true) => "{checked} ✕"
+        (false, false) => "{leaving}"
+        (false, true) => "{leaving} ({checked} ✕)"
+      }
     </text>
   }
 }

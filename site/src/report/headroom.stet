@@ -7,7 +7,7 @@ import ../rules/limits { Limit, room_for }
 import ../rules/upgrades { upgrades }
 import ../rules/water { Load }
 import ../state
-import ../views/numbers { decimal, euros, milligrams }
+import ../views/numbers { decimal, euros, milligrams, rounded }
 import ./columns { plain_column }
 
 // `fish` is how many this limit alone would allow, or none if no amount of feed would break it.
@@ -16,9 +16,10 @@ pub Margin is fields.Fields
 
 fn density_margin(design: Design) -> Margin {
   (stock, liters) = (design.stock, design.tank_liters())
+  millionths = (stock.fish * stock.weight.units * 10_000_000).ceil_div(liters)
   Margin {
     limit: "Density",
-    now: "{decimal((stock.fish * stock.weight.units * 100 + liters / 2) / liters, 1)} kg/m³",
+    now: "{rounded(millionths, 1, design.limits.density * 1_000_000)} kg/m³",
     bound: "≤ {design.limits.density}",
     is_met: stock.fish <= room_for(design),
     fish: room_for(design),
@@ -46,7 +47,7 @@ fn worst_reading(design: Design, limit: Limit) -> Text {
   }
 
   worst = watched.min() else return "No filter"
-  "{milligrams(worst, limit.substance)} mg/L"
+  "{milligrams(worst, limit.substance, limit: limit.bound(design))} mg/L"
 }
 
 pub view Headroom(load: Load) {

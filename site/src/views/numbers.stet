@@ -1,5 +1,4 @@
 // Writes the rules' whole numbers in the units that a farmer uses.
-import ../rules/treatment { per_milligram }
 import ../rules/water { Substance }
 
 // Writes a count of tenths or hundredths as a decimal.
@@ -18,12 +17,29 @@ pub fn kilograms(grams: Int) -> Text {
   if grams < 1000 { "{grams} g" } else { "{decimal(grams / 100, 1)} kg" }
 }
 
-pub fn milligrams(nanograms: Int, substance: Substance) -> Text {
-  places = if substance is :oxygen | :ammonia { 2 } else { 1 }
-  unit = per_milligram / Int(10).pow(places)
-  decimal((nanograms + unit / 2) / unit, places)
+// Rounds a count of millionths. It adds places if that would take it onto its limit, or past it.
+pub fn rounded(millionths: Int, least_places: Size, limit: Int?) -> Text {
+  for places in least_places..6 {
+    unit = Int(10).pow(6 - places)
+    shown = (millionths + unit / 2) / unit * unit
+    if limit is some(bound) and (shown - bound).clamp(-1, 1) != (millionths - bound).clamp(-1, 1) {
+      continue
+    }
+
+    return decimal(shown / unit, places)
+  }
+
+  decimal(millionths, 6)
+}
+
+pub fn milligrams(nanograms: Int, substance: Substance, limit: Int? = none) -> Text {
+  rounded(nanograms, if substance is :oxygen | :ammonia { 2 } else { 1 }, limit)
 }
 
 expect meters(-5) == "−0.05 m" and meters(726) == "7.26 m"
 expect kilograms(999) == "999 g" and kilograms(1_234_599) == "1,234.5 kg"
 expect milligrams(995_000, :ammonia) == "1.00" and milligrams(58_340_000, :nitrate) == "58.3"
+expect rounded(each(6_999_999, 7_000_000, 7_000_001), 1, limit: 7_100_000) == "7.0"
+expect rounded(7_000_000, 1, limit: 7_000_000) == "7.0"
+expect rounded(7_000_001, 1, limit: 7_000_000) == "7.000001"
+expect rounded(6_955_000, 1, limit: 6_970_000) == "6.96"

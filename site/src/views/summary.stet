@@ -35,7 +35,14 @@ view Capacity() {
 
 view Feeding() {
   stock = state.current.stock
-  fed = "Your fish eat {kilograms(stock.feed_for(stock.fish))} a day."
+  eaten = stock.feed_for(stock.fish)
+
+  // Rounding mustn't hide that the fish eat more than the cap.
+  is_just_over = state.feed_limit is some(most)
+    and eaten > most.feed
+    and kilograms(eaten) == kilograms(most.feed)
+  amount = if is_just_over { "{decimal(eaten, 3)} kg" } else { kilograms(eaten) }
+  fed = "Your fish eat {amount} a day."
 
   if state.feed_limit is some(cap) and cap.feed < max_feed {
     <Figure id="feed-cap" title="Feed cap" amount="{kilograms(cap.feed)} a day" note={fed}/>
