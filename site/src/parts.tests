@@ -268,3 +268,15 @@ test "when a filter is short of oxygen, the part that's named is one that would 
   expect headlines(tab)[1] != before[1]
   expect before[2] == "Oxygen cone"
 }
+
+const figures_replaced =
+  "The figures that you entered were replaced by this type's samples. Undo brings them back."
+
+test "changing a part's type says that it has dropped the figures that were entered" {
+  tab = open_tab("/")
+  enter(tab, "Volume m³", "44")
+  tab.type("Type", "Raceway")
+  expect tab.is_visible(figures_replaced)
+  tab.click("Undo")
+  expect tab.value("Volume m³") == "44.0"
+}

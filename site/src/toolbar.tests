@@ -62,6 +62,18 @@ test "a saved loop that has no tanks gives way to the sample" {
   expect headlines(tab)[0] == "1,235 fish"
 }
 
+test "the page says so when it can't read the saved loop" {
+  notice =
+    "Your saved loop couldn't be read, so this is a sample. A change will be saved in its place."
+  tab = open_tab("/")
+  expect not tab.is_visible(notice)
+  tab.store(:local, "design", each("", "\{", `{"parts":[]}`))
+  tab.reload()
+  expect tab.is_visible(notice)
+  tab.click("One more oxygen cone")
+  expect not tab.is_visible(notice)
+}
+
 test "a link opens the same loop in another browser, just once" {
   mine = open_tab("/")
   mine.click("One more oxygen cone")
