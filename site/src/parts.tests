@@ -280,3 +280,22 @@ test "changing a part's type says that it has dropped the figures that were ente
   tab.click("Undo")
   expect tab.value("Volume m³") == "44.0"
 }
+
+test "a change of type warns just if a figure had been entered, whatever the part and the figure" {
+  set_time_limit(120s)
+  (from, to, field) = each(
+    ("Round tank", "Nursery tub", "Head needed at inlet m"),
+    ("Drum screen", "Bow screen", "Most solids a day kg"),
+    ("Moving bed", "Fixed bed", "Aeration per pass %"),
+    ("High-lift pump", "Low-lift pump", "Flow with no lift m³/h"),
+    ("Oxygen cone", "Oxygen box", "Oxygen it aims for mg/L"),
+  )
+  entered = each(field, "Price €", "Water level m")
+  tab = open_tab("/")
+  tab.click(from)
+  enter(tab, entered, "1")
+  tab.type("Type", to)
+
+  // A level isn't one of the type's figures.
+  expect tab.is_visible(figures_replaced) == (entered != "Water level m")
+}
