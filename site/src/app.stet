@@ -37,6 +37,11 @@ view Page() {
     </header>
     <main>
       <section class="overview" aria-label="The loop">
+        if state.is_unreadable {
+          <p class="alert warning" role="alert">
+            "Your saved loop couldn't be read, so this is a sample. A change will be saved in its place."
+          </p>
+        }
         <Summary/>
         <div class="hall"><Status/><SideView on.pick={@form = :parts}/></div>
       </section>

@@ -7,7 +7,7 @@ import ./rules/bottleneck { bottleneck }
 import ./rules/capacity { capacity, load_on, verdict }
 import ./rules/design { Design }
 import ./rules/editing { add_part, releveled, set_units, swap_model }
-import ./rules/parts { Model, Part, Units, WaterLevel }
+import ./rules/parts { Model, Part, Units, WaterLevel, sample_figures }
 import ./rules/samples { Sample }
 import ./rules/treatment { Reading }
 import ./rules/water { Substance, settled }
@@ -21,6 +21,7 @@ var selected_id: u8? = none
 // While a part is being dragged, the page shows the design as it would be if that were dropped.
 var dragged: (u8, WaterLevel)? = none
 
+pub live is_unreadable = @saved.is_unreadable
 pub live at_rest: Design = @saved.value
 pub live current: Design = with_level(@at_rest, @dragged)
 
@@ -98,7 +99,14 @@ pub fn add(model: Model) {
 
 pub fn swap(id: u8, model: Model) {
   at = position_of(id) else return
+  was = copy @saved.value.parts[at]
   change_and_level(it => swap_model(edit it, at, model))
+  if was.figures != sample_figures(was.model) {
+    toasts.show(
+      "The figures that you entered were replaced by this type's samples. Undo brings them back.",
+      kind: :warning,
+    )
+  }
 }
 
 pub fn add_units(id: u8, count: Int) {
