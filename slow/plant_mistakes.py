@@ -89,6 +89,26 @@ MISTAKES = [
     ("a rating is spread over the whole flow", "rules/water.stet",
      "most: rated_change(part, through)", "most: rated_change(part, load.flow)",
      test("rules/plain_model.tests", "each part does")),
+    ("a day's flow is ten times too much", "rules/water.stet",
+     "const daily_liters = 2400", "const daily_liters = 24_000",
+     proof("fish_count_in_full")),
+    ("a screen takes out ammonia", "rules/water.stet",
+     "(:screen, :solids) | (:biofilter, :ammonia) => cleaning",
+     "(:screen, :solids | :ammonia) | (:biofilter, :ammonia) => cleaning",
+     proof("wastes_stay_within_ratings")),
+    ("a rating counts double", "rules/water.stet",
+     "rating.units * 10_000", "rating.units * 20_000",
+     proof("oxygen_stays_within_ratings")),
+    ("bacteria don't breathe", "rules/water.stet",
+     "change: -breathed }", "change: -breathed / 100 }",
+     proof("bacteria_count_in_full")),
+    ("Set levels may cost fish", "rules/editing.stet",
+     "(capacity(found) else 0) < (capacity(design) else 0)",
+     "(capacity(found) else 0) + 1 < (capacity(design) else 0)",
+     proof("releveled")),
+    ("fitted levels don't hold the pumps back", "rules/fitting.stet",
+     "if at == brake {", "if at == brake + count {",
+     test("rules/editing.tests", "pump")),
     ("a suspect is blamed untried", "rules/bottleneck.stet",
      "profile.circulates() and limit.is_met(", "not profile.circulates() or true or limit.is_met(",
      test("rules/bottleneck.tests", "awkward farm")),

@@ -1,4 +1,5 @@
-// Feeding less never makes the water worse.
+// Feeding less never makes the water worse, and a filter's steps follow the ammonia that it
+// removes.
 part of water
 
 pub spec fn is_lighter(light: Load, heavy: Load) -> Bool {
@@ -92,4 +93,20 @@ pub proof fn less_feed_is_no_worse(design: Design, light: Load, heavy: Load, sub
   } else {
     settles_in_order(mild, harsh)
   }
+}
+
+pub proof fn filter_follows_ammonia(design: Design, load: Load, at: Size, removed: Concentration) {
+  require at < design.parts.size and design.parts[at].model.kind == :biofilter
+  require settled(design, load, :ammonia) is some(ammonia)
+    and removed == ammonia[at].before - ammonia[at].inside
+  claim steps_for(design, load, :nitrate)[at].effect == Effect { change: removed }
+
+  spec oxygen = steps_for(design, load, :oxygen)[at].effect
+  claim oxygen.pull == design.parts[at].figures.aeration and oxygen.most == ceiling
+  claim oxygen.target == design.biology.saturation.units * 100_000
+  claim oxygen.change == -ceiling
+    or -oxygen.change * 100 >= removed * design.biology.bacteria_oxygen.units
+
+  prove ammonia_steps(design, load) == steps_for(design, load, :ammonia)
+  prove nitrified_by_each(design, load)[at] == removed
 }
