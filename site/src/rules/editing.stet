@@ -103,6 +103,7 @@ pub fn releveled(design: Design) -> Design? {
   // More flow can mean fewer fish, since air strips extra oxygen out on each pass.
   if (capacity(found) else 0) < (capacity(design) else 0) { return design }
   prove every fish: FishCount { not is_safe(design, fish) or is_safe(found, fish) } by {
+    // In each loop, the safe stocks are just those up to its capacity.
     capacity_is_exact(design, fish)
     capacity_is_exact(found, fish)
   }
