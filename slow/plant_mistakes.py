@@ -101,7 +101,7 @@ MISTAKES = [
      proof("oxygen_stays_within_ratings")),
     ("bacteria don't breathe", "rules/water.stet",
      "change: -breathed }", "change: -breathed / 100 }",
-     proof("bacteria_count_in_full")),
+     proof("bacteria_count_in_full", "filter_follows_ammonia")),
     ("Set levels may cost fish", "rules/editing.stet",
      "(capacity(found) else 0) < (capacity(design) else 0)",
      "(capacity(found) else 0) + 1 < (capacity(design) else 0)",

@@ -3,6 +3,7 @@ import ./design { Biology, Limits }
 import ./editing { set_units }
 import ./farms { Farm, awkward_farm }
 import ./fitting { fitted }
+import ./hydraulics { Pipework }
 import ./leveling { leveled }
 import ./limits { room_for }
 import ./parts { Figures, Hundredths, Part, Tenths }
@@ -70,6 +71,21 @@ test "the pipes are blamed once they're too narrow for another pump to help" {
   expect bottleneck_of(design).cause == :too_slow(3)
   set_units(edit design, 3, 3)
   expect bottleneck_of(design).cause == :narrow_pipes
+}
+
+test "a little more flow can help when a lot more would bypass the cones" {
+  var design = Sample.grow_out.design()
+  design.parts[4].units = 3
+  design.parts[5].units = 4
+  design.pipework = Pipework { bore: 165, loss_factor: 1.4 }
+  design.limits.filter_oxygen = 14
+  design = leveled(design) else panic("the hall can be leveled")
+  Bottleneck { feed, limit, cause } = bottleneck_of(design)
+  expect (limit, cause) == (Limit.filter_oxygen, Cause.narrow_pipes)
+
+  design.pipework.bore = 330
+  expect cap_of(design, limit) > feed
+  expect cap_of(leveled(design) else design, limit) < feed
 }
 
 test "two sets of pumps that give the same flow share the blame" {
@@ -143,7 +159,8 @@ test "what the page says of the blame is so, on an awkward farm" (seed: u32) {
       if cause == :narrow_pipes {
         var wider = copy design
         wider.pipework.bore *= 2
-        expect cap_of(leveled(wider) else wider, limit) > feed
+        if not wider.profile().circulates() { wider = leveled(wider) else wider }
+        expect cap_of(wider, limit) > feed
       }
     }
     :ineffective(at) => {
