@@ -89,7 +89,7 @@ test "the page answers for the largest and smallest figures that it accepts" {
   var design = Sample.grow_out.design()
   design.pipework = Pipework { bore: 2000, loss_factor: 0.1 }
   design.stock = each(
-    Stock { fish: 1, weight: 0.01, feed_rate: 0.01 },
+    Stock { fish: 1, weight: 0.001, feed_rate: 0.01 },
     Stock { fish: 1_000_000, weight: 200, feed_rate: 10 },
   )
   design.biology = Biology { oxygen: 2000, ammonia: 2000, solids: 2000, bacteria_oxygen: 10 }

@@ -16,7 +16,7 @@ pub Margin is fields.Fields
 
 fn density_margin(design: Design) -> Margin {
   (stock, liters) = (design.stock, design.tank_liters())
-  millionths = (stock.fish * stock.weight.units * 10_000_000).ceil_div(liters)
+  millionths = (stock.fish * stock.weight.units * 1_000_000).ceil_div(liters)
   Margin {
     limit: "Density",
     now: "{rounded(millionths, 1, design.limits.density * 1_000_000)} kg/m³",

@@ -2,13 +2,13 @@
 import json { Json }
 import ./hydraulics { Flow, Pipework, Profile, Pump, Station, max_flow, profile }
 import ./junctions { Intake, Pipe, flow_into, flow_out_of, Node, is_plumbed, lay_pipes }
-import ./parts { Hundredths, Kind, OxygenLevel, Part }
+import ./parts { Hundredths, Kind, OxygenLevel, Part, Thousandths }
 
 pub const max_fish = 1_000_000
 pub const max_parts = 9
 
 pub type FishCount = Int where 1 <= it <= max_fish
-pub type Weight = Hundredths where 0.01 <= it <= 200
+pub type Weight = Thousandths where 0.001 <= it <= 200
 pub type FeedRate = Hundredths where 0.01 <= it <= 10
 pub type Grams = Int where 0 <= it <= 2000
 pub type Ratio = Hundredths where 0 <= it <= 10
@@ -22,7 +22,23 @@ pub const max_feed = 20_000_000_000
 pub type Feed = Int where 0 <= it <= max_feed
 
 // Each fish weighs `weight` kg, and eats `feed_rate` percent of that a day.
-pub data Stock is Json { fish: FishCount, weight: Weight, feed_rate: FeedRate }
+pub data Stock { fish: FishCount, weight: Weight, feed_rate: FeedRate }
+
+pub Stock is Json {
+  version = 2
+  fn upgrade(take old: StockV1) -> Stock {
+    Stock {
+      fish: old.fish,
+      weight: Thousandths.units(old.weight.units * 10),
+      feed_rate: old.feed_rate,
+    }
+  }
+}
+
+// A stock as it was saved when weights went to ten grams.
+type WeightV1 = Hundredths where 0.01 <= it <= 200
+data StockV1 { fish: FishCount, weight: WeightV1, feed_rate: FeedRate }
+pub StockV1 is Json
 
 pub data Biology is Json {
   // The grams that the fish use or give off for each kg of feed.
@@ -55,7 +71,7 @@ fn is_loop(parts: [Part]) -> Bool {
     and parts.all(part => parts.count(other => other.id == part.id) == 1)
 }
 
-pub data Design is Json {
+pub data Design {
   parts: Loop,
   stock: Stock,
   pipework: Pipework,
@@ -63,18 +79,21 @@ pub data Design is Json {
   limits: Limits = Limits {},
 }
 
+// Links hold a design too, and have to open as long as the browser's own copy does.
+pub Design is Json { is_saved = true }
+
 // What this many fish eat, rounded up to a gram.
 pub fn Stock.feed_for(self, fish: FishCount) -> Feed {
-  claim (result - 1) * 1000 < fish * @weight.units * @feed_rate.units <= result * 1000
+  claim (result - 1) * 10_000 < fish * @weight.units * @feed_rate.units <= result * 10_000
 
-  (fish * @weight.units * @feed_rate.units).ceil_div(1000)
+  (fish * @weight.units * @feed_rate.units).ceil_div(10_000)
 }
 
 // How many fish this much feed is enough for.
 pub fn Stock.fish_fed_by(self, feed: Feed) -> Int {
   claim every fish: FishCount { (fish <= result) == (@feed_for(fish) <= feed) }
 
-  feed * 1000 / (@weight.units * @feed_rate.units)
+  feed * 10_000 / (@weight.units * @feed_rate.units)
 }
 
 // The water in all the tanks, in liters.

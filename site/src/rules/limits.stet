@@ -56,7 +56,7 @@ pub fn Limit.is_met(self, design: Design, load: Load) -> Bool {
 
 // The most fish that the tanks hold at the density limit.
 pub fn room_for(design: Design) -> Size {
-  design.limits.density * design.tank_liters() / (design.stock.weight.units * 10)
+  design.limits.density * design.tank_liters() / design.stock.weight.units
 }
 
 pub fn meets_limits(design: Design, fish: FishCount) -> Bool {
@@ -74,7 +74,8 @@ pub spec fn is_safe(design: Design, fish: FishCount) -> Bool {
   load = Load { flow: design.profile().pumped_flow, feed: design.stock.feed_for(fish) }
   (limits, tanks) = (design.limits, design.parts[0])
 
-  fish * design.stock.weight.units <= limits.density * tanks.units * tanks.figures.volume.units * 10
+  fish * design.stock.weight.units
+      <= limits.density * tanks.units * tanks.figures.volume.units * 100
     and (every substance: Substance { can_settle(design, load, substance) })
     and held_in(design, load, 0, :oxygen) >= limits.oxygen.units * 100_000
     and held_in(design, load, 0, :ammonia) <= limits.ammonia.units * 10_000

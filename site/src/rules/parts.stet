@@ -32,6 +32,7 @@ pub Model is Json
 
 pub type Tenths = Decimal(1)
 pub type Hundredths = Decimal(2)
+pub type Thousandths = Decimal(3)
 
 pub type Units = Int where 1 <= it <= 50
 pub type WaterLevel = Hundredths where -10 <= it <= 10

@@ -36,7 +36,8 @@ fn hundredths(figure: Hundredths) -> F64 { F64(figure.units) / 100.0 }
 // The water that comes out of a part, when this many m³ a day go through it.
 fn treated(design: Design, part: Part, daily: F64, take water: Water) -> Water {
   (stock, biology, figures) = (design.stock, design.biology, part.figures)
-  feed = F64(stock.fish) * hundredths(stock.weight) * hundredths(stock.feed_rate) / 100.0
+  kilograms = F64(stock.weight.units) / 1000.0
+  feed = F64(stock.fish) * kilograms * hundredths(stock.feed_rate) / 100.0
   share = F64(figures.efficiency) / 100.0
   most = F64(part.units) * hundredths(figures.rating) * 1000.0 / daily
   saturation = tenths(biology.saturation)

@@ -1,3 +1,4 @@
+import ../rules/design { Weight }
 import ../rules/parts { WaterLevel }
 
 expect read_number<Int>(" 12,000 ") == 12_000
@@ -9,4 +10,11 @@ expect read_number<WaterLevel>(
 
 test "what a field shows reads back the same" (level: WaterLevel) {
   expect read_number<WaterLevel>(json.encode(level)) == level
+}
+
+expect read_number<Weight>("0.001") == 0.001 and read_number<Weight>("200") == 200
+expect read_number<Weight>(each("0", "0.0005", "5.0001", "200.001")) fails Misfit { .. }
+
+test "every weight reads back the same" (weight: Weight) {
+  expect read_number<Weight>(json.encode(weight)) == weight
 }
