@@ -2,7 +2,7 @@
 import json { Json }
 import ./hydraulics { Flow, Pipework, Profile, Pump, Station, max_flow, profile }
 import ./junctions { Intake, Pipe, flow_into, flow_out_of, Node, is_plumbed, lay_pipes }
-import ./parts { Hundredths, Kind, OxygenLevel, Part, Thousandths }
+import ./parts { Hundredths, Kind, OxygenLevel, Part, Tenths, Thousandths }
 
 pub const max_fish = 1_000_000
 pub const max_parts = 9
@@ -39,6 +39,33 @@ pub Stock is Json {
 type WeightV1 = Hundredths where 0.01 <= it <= 200
 data StockV1 { fish: FishCount, weight: WeightV1, feed_rate: FeedRate }
 pub StockV1 is Json
+
+pub const max_feed_rows = 8
+
+pub type Conversion = Hundredths where 0.5 <= it <= 5
+pub type Losses = Tenths where 0 <= it <= 20
+pub type Interval = Int where 1 <= it <= 365
+
+// From this weight on, the fish are fed at this rate.
+pub data FeedRow is Json { from: Weight, rate: FeedRate }
+
+pub type FeedTable = List<FeedRow> where is_feed_table(it)
+
+fn is_feed_table(rows: [FeedRow]) -> Bool {
+  rows.size <= max_feed_rows and rows.all(row => rows.count(other => other.from == row.from) == 1)
+}
+
+// How today's stock is to be grown on. There's no plan without a harvest weight.
+pub data Plan is Json {
+  harvest_weight: Weight? = none,
+  // The kg of feed for each kg gained.
+  conversion: Conversion = 1.5,
+  // The percent of the fish that die every 30 days.
+  losses: Losses = 0,
+  // The days from one thinning to the next, or none for never.
+  thinning: Interval? = none,
+  feed_table: FeedTable = [],
+}
 
 pub data Biology is Json {
   // The grams that the fish use or give off for each kg of feed.
@@ -77,6 +104,7 @@ pub data Design {
   pipework: Pipework,
   biology: Biology = Biology {},
   limits: Limits = Limits {},
+  plan: Plan = Plan {},
 }
 
 // Links hold a design too, and have to open as long as the browser's own copy does.
