@@ -124,6 +124,9 @@ pub fn Stock.fish_fed_by(self, feed: Feed) -> Int {
   feed * 10_000 / (@weight.units * @feed_rate.units)
 }
 
+// The design as it would be if this stock had been typed in.
+pub fn Design.with_stock(self, stock: Stock) -> Design { Design { ..self, stock } }
+
 // The water in all the tanks, in liters.
 pub fn Design.tank_liters(self) -> Int {
   tanks = @parts[0]

@@ -1,5 +1,5 @@
 // Holds the water and the stock to the limits that were entered.
-import ./design { Design, FishCount }
+import ./design { Design, FishCount, Weight }
 import ./treatment { Reading }
 import ./water {
   Load, Substance, can_settle, from_hundredths, from_tenths, held_in, is_lighter,
@@ -55,8 +55,10 @@ pub fn Limit.is_met(self, design: Design, load: Load) -> Bool {
 }
 
 // The most fish that the tanks hold at the density limit.
-pub fn room_for(design: Design) -> Size {
-  design.limits.density * design.tank_liters() / design.stock.weight.units
+pub fn room_for(design: Design) -> Size { room_at(design, design.stock.weight) }
+
+pub fn room_at(design: Design, weight: Weight) -> Size {
+  design.limits.density * design.tank_liters() / weight.units
 }
 
 pub fn meets_limits(design: Design, fish: FishCount) -> Bool {
