@@ -39,15 +39,28 @@ fn follow(stocked: FishCount, plan: Plan, grown: [Stock], capacities: [Int]) -> 
   var days = List<Day>(), fish = stocked
   for day, stock in grown {
     alive = after_losses(fish, plan.losses, day)
+    kept = after_thinning(alive, plan, capacities, day)
     days.push(Day {
-      stock: Stock { ..stock, fish: alive },
+      stock: Stock { ..stock, fish: kept },
       lost: fish - alive,
-      thinned: 0,
-      is_safe: alive <= capacities[day],
+      thinned: alive - kept,
+      is_safe: kept <= capacities[day],
     })
 
-    fish = alive
+    fish = kept
   }
 
   days
+}
+
+fn after_thinning(fish: FishCount, plan: Plan, capacities: [Int], day: Size) -> FishCount {
+  require day < capacities.size
+
+  interval = plan.thinning else return fish
+  harvest = capacities.size - 1
+  if day % interval != 0 or day == harvest { return fish }
+
+  // There's no thinning on harvest day, so the last one before it has to cover that day too.
+  end = if day + interval < harvest { day + interval } else { harvest + 1 }
+  most_that_last(fish, plan.losses, capacities, day, end) else fish
 }

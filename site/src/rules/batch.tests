@@ -66,3 +66,44 @@ test "the largest batch stops at a million" {
   design.stock.weight = 0.001
   expect forecast(design).largest_batch == 1_000_000
 }
+
+// The day, the fish taken and their grams.
+fn thinnings(found: Forecast) -> List<(Int, Int, Int)> {
+  days_from(0, found.harvest_day())
+    .map(day => (day, found.days[day].thinned, Int(found.days[day].stock.weight.units)))
+    .filter(((_, taken, _)) => taken > 0)
+}
+
+test "thinning takes the fewest fish that last until the next one" {
+  found = forecast(hall(1200, Plan { ..to_eight, losses: 2, thinning: 30 }))
+  expect thinnings(found) == [(0, 182, 5000), (30, 164, 6103), (60, 47, 7450)]
+  expect found.first_failing_day() is none and found.days.sum(day => day.lost) == 36
+  expect found.harvest().fish == 771 and found.feed_eaten() == 4_021_993
+  expect found.largest_batch == 802
+}
+
+test "a thinning that would fall on harvest day is left to the one before" {
+  expect thinnings(forecast(hall(1200, Plan { ..to_eight, thinning: 71 }))) == [(0, 429, 5000)]
+  daily = forecast(hall(1200, Plan { ..to_eight, thinning: 1 }))
+  expect daily.days[70].stock.fish == 771 and daily.first_failing_day() is none
+}
+
+test "no fish are thinned from a loop whose water doesn't go round" {
+  var design = hall(1200, Plan { ..to_eight, thinning: 30 })
+  design.parts[4].level = 1
+  found = forecast(design)
+  expect failing_days(found) == days_from(0, 71) and thinnings(found).is_empty()
+  expect found.largest_batch is none
+}
+
+test "a thinning takes none if not even one could stay, and a later one still takes some" {
+  // From 6 kg to 7 kg, one fish eats more than the 500 g or so that these limits allow.
+  feed_table: List<FeedRow> = [FeedRow { from: 6, rate: 10 }, FeedRow { from: 7, rate: 1 }]
+  var design = hall(1200, Plan { ..to_eight, thinning: 32, feed_table })
+  design.limits.ammonia = 0.01
+  design.biology.ammonia = 50
+  found = forecast(design)
+  expect 400 < found.feed_cap < 600
+  expect thinnings(found).map(it => it.0) == [32] and failing_days(found) == days_from(0, 31)
+  expect found.harvest().fish == found.feed_cap / 80 and found.largest_batch is none
+}
