@@ -3,7 +3,7 @@ import codec
 import json
 import test_tabs { BrowserTab, open_tab }
 import ./rules/design { Design }
-import ./steps { enter, headlines }
+import ./steps { drawn_parts, enter, headlines, open_sample }
 
 // The grow-out hall, just as that page wrote it once the line breaks are taken out.
 const old_hall_lines = [
@@ -44,7 +44,7 @@ fn open_old(written: Str, is_link: Bool) -> BrowserTab {
 test "an older loop or link opens with the same answers" with test_tabs {
   tab = open_old(old_hall().replace(`"weight":5.00`, `"weight":4.57`), each(false, true))
   tab.click("Stock")
-  expect tab.value("Weight of each kg") == "4.570"
+  expect tab.value("Weight of each kg") == "4.570" and tab.value("Harvest weight kg") == ""
   expect headlines(tab) == ["1,351 fish", "61.7 kg a day", "Oxygen cone", "177.3 m³/h"]
 }
 
@@ -63,4 +63,10 @@ test "a weight to the gram is saved and shared, over an older loop" with test_ta
   fragment = (mine.copied() else "").cut('#').1 else panic("the link has no design")
   theirs = open_tab("/#{fragment}", browser: "friend")
   expect headlines(each(mine, theirs))[0] == "1,194 fish"
+}
+
+test "an older copy of a sample is still replaced without a question" with test_tabs {
+  tab = open_old(old_hall(), false)
+  open_sample(tab, "Nursery")
+  expect drawn_parts(tab).starts_with("Nursery tub")
 }

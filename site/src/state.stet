@@ -5,7 +5,7 @@ import widgets/dialog
 import widgets/toasts
 import ./rules/bottleneck { bottleneck }
 import ./rules/capacity { capacity, load_on, verdict }
-import ./rules/design { Design }
+import ./rules/design { Design, Plan }
 import ./rules/editing { add_part, releveled, set_units, swap_model }
 import ./rules/parts { Model, Part, Units, WaterLevel, sample_figures }
 import ./rules/samples { Sample }
@@ -54,11 +54,18 @@ pub fn redo_change() {
   if @history.redo(edit design) { @saved.set(design) }
 }
 
+// A sample that was saved before there were plans has none.
+fn is_sample(design: Design) -> Bool {
+  Sample.all.any(sample => {
+    design == sample.design() or design == Design { ..sample.design(), plan: Plan {} }
+  })
+}
+
 // Only one design is kept, so this asks before it replaces someone's own work.
 pub action open(design: Design) {
   queue if running
 
-  is_own_work = @saved.value != design and Sample.all.all(sample => sample.design() != @saved.value)
+  is_own_work = @saved.value != design and not is_sample(@saved.value)
   detail = "Undo can bring yours back, but only until you leave this page."
   if is_own_work
       and not await dialog.confirm("Replace your loop?", detail: detail, accept: "Replace") {

@@ -107,3 +107,7 @@ test "a thinning takes none if not even one could stay, and a later one still ta
   expect thinnings(found).map(it => it.0) == [32] and failing_days(found) == days_from(0, 31)
   expect found.harvest().fish == found.feed_cap / 80 and found.largest_batch is none
 }
+
+test "every sample has a plan of a few months to a year" {
+  expect 30 < forecast(each(Sample.all).design()).harvest_day() <= 365
+}

@@ -1,5 +1,5 @@
 // Loops to start from.
-import ./design { Design, Limits, Stock }
+import ./design { Design, FeedRow, Limits, Plan, Stock }
 import ./hydraulics { Pipework }
 import ./parts { Part }
 
@@ -25,6 +25,7 @@ pub fn Sample.design(self) -> Design {
       ],
       stock: Stock { fish: 1200, weight: 5, feed_rate: 1 },
       pipework,
+      plan: Plan { harvest_weight: 8, conversion: 1.5 },
     }
     :broodstock => Design {
       parts: [
@@ -38,6 +39,13 @@ pub fn Sample.design(self) -> Design {
       stock: Stock { fish: 400, weight: 25, feed_rate: 0.6 },
       pipework: Pipework { ..pipework, bore: 350 },
       limits: Limits { density: 55 },
+      plan: Plan {
+        harvest_weight: 35,
+        conversion: 2.2,
+        losses: 0.3,
+        thinning: 90,
+        feed_table: [FeedRow { from: 30, rate: 0.4 }],
+      },
     }
     :nursery => Design {
       parts: [
@@ -50,6 +58,13 @@ pub fn Sample.design(self) -> Design {
       stock: Stock { fish: 4000, weight: 0.05, feed_rate: 3 },
       pipework,
       limits: Limits { ammonia: 0.5, solids: 10, nitrate: 50, density: 25 },
+      plan: Plan {
+        harvest_weight: 0.25,
+        conversion: 1.1,
+        losses: 3,
+        thinning: 30,
+        feed_table: [FeedRow { from: 0.1, rate: 2.2 }, FeedRow { from: 0.2, rate: 1.6 }],
+      },
     }
     :troubled => Design {
       parts: [
@@ -62,6 +77,7 @@ pub fn Sample.design(self) -> Design {
       ],
       stock: Stock { fish: 1000, weight: 5, feed_rate: 1 },
       pipework,
+      plan: Plan { harvest_weight: 7, conversion: 1.5, losses: 1 },
     }
   }
 }

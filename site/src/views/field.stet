@@ -5,6 +5,9 @@ type Misfit { reason: Text }
 
 // JSON's reader holds a number to its type's `where`, and says what's wrong in plain words.
 fn read_number<T: Json + Owned>(typed: Str) -> T fails Misfit {
+  // Only an optional can be left blank.
+  if typed.is_blank() and json.try_decode<T>("null") is some(nothing) { return nothing }
+
   (whole, fraction) = typed.trim().cut('.')
   digits = whole.replace(",", "").replace("−", "-")
 
@@ -19,7 +22,16 @@ fn read_number<T: Json + Owned>(typed: Str) -> T fails Misfit {
   json.decode<T>(plain.strip_suffix(".0") else plain) catch e { fail Misfit { reason: "{e}" } }
 }
 
-pub view Field<T: Json + Owned + Copy + Equal>(label: Str, unit: Str, amount: T, on.change: T) {
+// `blank` says what it means to leave an optional amount out.
+pub view Field<T: Json + Owned + Copy + Equal>(
+  label: Str,
+  unit: Str,
+  amount: T,
+  blank: Str = "",
+  on.change: T,
+) {
+  live written = json.encode(amount).replace("null", "")
+
   // An entry that was refused stays in the field, with the reason.
   var refused: (Text, Text)? = none
 
@@ -31,7 +43,9 @@ pub view Field<T: Json + Owned + Copy + Equal>(label: Str, unit: Str, amount: T,
 
   fn enter(typed: Str) {
     @refused = none
-    number = read_number<T>(typed) catch misfit {
+    number = read_number<T>(
+      if typed.trim().equals_no_case_ascii(blank) { "" } else { typed }
+    ) catch misfit {
       @refused = (typed, misfit.reason)
       return
     }
@@ -45,14 +59,19 @@ pub view Field<T: Json + Owned + Copy + Equal>(label: Str, unit: Str, amount: T,
       <input
         autocomplete="off"
         aria-invalid={@refused is not none}
-        value={if @refused is some((typed, _)) { typed } else { json.encode(amount) }}
+        value={if @refused is some((typed, _)) { typed } else { @written }}
+        placeholder={blank}
         on.change={enter(value)}
       />
     </span>
   </label>
   if @refused is some((_, reason)) {
     <small class="misfit" role="alert">
-      "This {reason}. The page is still using {json.encode(amount)}."
+      if @written.is_empty() {
+        "This {reason}. The page is still taking it as blank."
+      } else {
+        "This {reason}. The page is still using {@written}."
+      }
     </small>
   }
 }

@@ -23,6 +23,37 @@ pub view StockForm() {
       on.change={state.change(it => it.stock.feed_rate = value)}
     />
   </Fields>
+  <Fields title="Growing on">
+    <Field
+      label="Harvest weight"
+      unit="kg"
+      blank="No plan"
+      amount={state.current.plan.harvest_weight}
+      on.change={state.change(it => it.plan.harvest_weight = value)}
+    />
+    <Field
+      label="Feed conversion"
+      unit="kg/kg"
+      amount={state.current.plan.conversion}
+      on.change={state.change(it => it.plan.conversion = value)}
+    />
+    <Field
+      label="Losses every 30 days"
+      unit="%"
+      amount={state.current.plan.losses}
+      on.change={state.change(it => it.plan.losses = value)}
+    />
+    <Field
+      label="Thin every"
+      unit="days"
+      blank="Never"
+      amount={state.current.plan.thinning}
+      on.change={state.change(it => it.plan.thinning = value)}
+    />
+    <small class="muted">
+      "The conversion is the feed for each kg gained. Leave thinning blank for never."
+    </small>
+  </Fields>
   <Fields title="For each kg of feed">
     <Field
       label="Oxygen used"
