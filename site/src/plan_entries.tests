@@ -1,7 +1,7 @@
 import json
 import test_tabs { BrowserTab, css, open_tab }
 import ./rules/design { Design, Plan }
-import ./steps { enter }
+import ./steps { add_feed_row, enter }
 
 with test_tabs
 
@@ -66,4 +66,59 @@ test "a refusal says what's still in use, and only two entries can be blank" {
     "This must be a number. The page is still using 1.50.",
     "This must be 1 to 365. The page is still taking it as blank.",
   ]
+}
+
+fn saved_rows(tab: BrowserTab) -> List<Text> {
+  plan = saved_plan(tab) else panic("nothing was saved")
+  plan.feed_table.map(row => "{row.rate} from {row.from}")
+}
+
+test "feed rows are added, edited, removed and undone" {
+  tab = open_stock()
+  add_feed_row(tab, "7", "0.6")
+  add_feed_row(tab, "6", "2")
+  expect tab.value("New row, from kg") == ""
+  enter(tab, "Row 2, from kg", "6.001")
+  enter(tab, "Row 1, daily feed %", "0.7")
+  expect saved_rows(tab) == ["0.70 from 7.000", "2.00 from 6.001"]
+
+  tab.click("Remove row 1")
+  expect saved_rows(tab) == ["2.00 from 6.001"] and tab.value("Row 1, from kg") == "6.001"
+  tab.click("Undo")
+  expect saved_rows(tab) == ["0.70 from 7.000", "2.00 from 6.001"]
+}
+
+test "a repeated weight is refused, in a new row or an old one" {
+  tab = open_stock()
+  add_feed_row(tab, "7", "0.6")
+  add_feed_row(tab, "4", "2")
+  add_feed_row(tab, "7.0", "1")
+  expect tab.texts(css(".misfit")) == ["The weight is already in the table. No row was added."]
+
+  tab.type("New row, from kg", "")
+  enter(tab, "Row 1, from kg", "7")
+  enter(tab, "Row 2, from kg", "7")
+  expect tab.texts(css(".misfit"))
+    == ["This is already in the table. The page is still using 4.000."]
+  expect saved_rows(tab) == ["0.60 from 7.000", "2.00 from 4.000"]
+}
+
+test "a new row needs both of its figures" {
+  tab = open_stock()
+  (from, rate, reason) = each(
+    ("", "1", "The weight must be a number."),
+    ("7", "11", "The daily feed must be 0.01 to 10."),
+  )
+  add_feed_row(tab, from, rate)
+  expect tab.texts(css(".misfit")) == ["{reason} No row was added."] and tab.is_disabled("Undo")
+}
+
+test "the table takes eight rows, and marks those that are ignored" {
+  tab = open_stock()
+  for from in 1..=8 { add_feed_row(tab, "{from}", "1") }
+
+  expect saved_rows(tab).size == 8 and not tab.is_visible("Add the row")
+  expect tab.count(css(".ignored")) == 5
+  tab.click("Remove row 8")
+  expect tab.is_visible("Add the row")
 }

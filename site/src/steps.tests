@@ -25,3 +25,9 @@ pub fn open_sample(tab: BrowserTab, title: Str) {
   tab.click("Sample loops")
   tab.click(role(:menuitem, title))
 }
+
+pub fn add_feed_row(tab: BrowserTab, from: Str, rate: Str) {
+  tab.type("New row, from kg", from)
+  tab.type("New row, daily feed %", rate)
+  tab.click("Add the row")
+}

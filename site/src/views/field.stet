@@ -1,10 +1,12 @@
 // Fields for numbers, which take their range from the number's own type.
 import json { Json }
 
-type Misfit { reason: Text }
+pub data Misfit { reason: Text }
+
+pub const repeated = "is already in the table"
 
 // JSON's reader holds a number to its type's `where`, and says what's wrong in plain words.
-fn read_number<T: Json + Owned>(typed: Str) -> T fails Misfit {
+pub fn read_number<T: Json + Owned>(typed: Str) -> T fails Misfit {
   // Only an optional can be left blank.
   if typed.is_blank() and json.try_decode<T>("null") is some(nothing) { return nothing }
 
@@ -22,12 +24,14 @@ fn read_number<T: Json + Owned>(typed: Str) -> T fails Misfit {
   json.decode<T>(plain.strip_suffix(".0") else plain) catch e { fail Misfit { reason: "{e}" } }
 }
 
-// `blank` says what it means to leave an optional amount out.
+// `blank` says what it means to leave an optional amount out. `taken` has the amounts in the other
+// rows of a table, which can't be repeated.
 pub view Field<T: Json + Owned + Copy + Equal>(
   label: Str,
   unit: Str,
   amount: T,
   blank: Str = "",
+  taken: [T] = [],
   on.change: T,
 ) {
   live written = json.encode(amount).replace("null", "")
@@ -50,7 +54,7 @@ pub view Field<T: Json + Owned + Copy + Equal>(
       return
     }
 
-    on.change(number)
+    if taken.has(number) { @refused = (typed, repeated) } else { on.change(number) }
   }
 
   <label>

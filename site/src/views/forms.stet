@@ -1,5 +1,6 @@
 // The forms for everything but the parts.
 import ../state
+import ./feed_table { FeedTable }
 import ./field { Field, Fields }
 
 pub view StockForm() {
@@ -54,6 +55,7 @@ pub view StockForm() {
       "The conversion is the feed for each kg gained. Leave thinning blank for never."
     </small>
   </Fields>
+  <FeedTable rows={state.current.plan.feed_table}/>
   <Fields title="For each kg of feed">
     <Field
       label="Oxygen used"
