@@ -48,6 +48,15 @@ test "an older loop or link opens with the same answers" with test_tabs {
   expect headlines(tab) == ["1,351 fish", "61.7 kg a day", "Oxygen cone", "177.3 m³/h"]
 }
 
+test "an older grow-out hall has its 1,200 fish of 5 kg, and no plan" with test_tabs {
+  tab = open_old(old_hall(), each(false, true))
+  tab.click("Stock")
+  tab.click("Growth")
+  expect tab.value("Number of fish") == "1200" and tab.value("Weight of each kg") == "5.000"
+  expect headlines(tab)[0] == "1,235 fish"
+  expect tab.is_visible("There's no plan yet. Enter a harvest weight under Stock to make one.")
+}
+
 test "an older weight is read as the same weight" {
   (written, grams) = each(("0.01", 10), ("0.29", 290), ("199.99", 199_990), ("200.00", 200_000))
   design = json.decode<Design>(old_hall().replace(`"weight":5.00`, `"weight":` + written))

@@ -3,14 +3,18 @@ import storage
 import extra/undo
 import widgets/dialog
 import widgets/toasts
+import ./rules/batch { Forecast, forecast }
 import ./rules/bottleneck { bottleneck }
 import ./rules/capacity { capacity, load_on, verdict }
 import ./rules/design { Design, Plan }
 import ./rules/editing { add_part, releveled, set_units, swap_model }
+import ./rules/growth { NoPlan }
 import ./rules/parts { Model, Part, Units, WaterLevel, sample_figures }
 import ./rules/samples { Sample }
 import ./rules/treatment { Reading }
 import ./rules/water { Substance, settled }
+
+pub type Outlook = planned(Forecast) | unplanned(NoPlan)
 
 pub var history = undo.History<Design>.new()
 
@@ -33,7 +37,12 @@ pub live load = load_on(@current)
 pub live outcome = verdict(@current)
 pub live most_fish = capacity(@current)
 pub live feed_limit = if @load is some(load) { some(bottleneck(@current, load.flow)) } else { none }
+pub live outlook = outlook_for(@current)
 live water = Substance.all.map(substance => settled(@current, try @load, substance))
+
+fn outlook_for(design: Design) -> Outlook {
+  :planned(forecast(design) catch why { return :unplanned(why) })
+}
 
 // A reading for each part, or none if the water doesn't go round or doesn't settle.
 pub fn readings(substance: Substance) -> List<Reading>? { @water[Int(substance)] }

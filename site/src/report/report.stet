@@ -3,11 +3,13 @@ import widgets/tabs
 import ../state
 import ./equipment { Equipment }
 import ./flows { Falls, Junctions }
+import ./growth { Growth }
 import ./headroom { Headroom }
 import ./readings { Readings }
 
 table Sheet | title: Str {
   headroom  | "Headroom"
+  growth    | "Growth"
   equipment | "Equipment"
   water     | "Water"
   levels    | "Levels"
@@ -29,6 +31,7 @@ pub view Report() {
     </tabs.Tabs>
     <tabs.Panel id="report" class="tables">
       match (@sheet, state.load) {
+        (:growth, _) => <Growth/>
         (:equipment, _) => <Equipment/>
         (:levels, _) => <Falls/>
         (_, none) => <p class="empty">"There's nothing to measure until the water goes round."</p>

@@ -17,6 +17,8 @@ pub fn kilograms(grams: Int) -> Text {
   if grams < 1000 { "{grams} g" } else { "{decimal(grams / 100, 1)} kg" }
 }
 
+pub fn to_the_gram(grams: Int) -> Text { "{decimal(grams, 3)} kg" }
+
 // Rounds a count of millionths. It adds places if that would take it onto its limit, or past it.
 pub fn rounded(millionths: Int, least_places: Size, limit: Int?) -> Text {
   for places in least_places..6 {

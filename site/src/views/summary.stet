@@ -4,7 +4,7 @@ import ../rules/capacity { Verdict }
 import ../rules/design { max_feed, max_fish }
 import ../rules/limits { room_for }
 import ../state
-import ./numbers { decimal, kilograms }
+import ./numbers { decimal, kilograms, to_the_gram }
 import ./wording
 
 pub view Summary() {
@@ -41,7 +41,7 @@ view Feeding() {
   is_just_over = state.feed_limit is some(most)
     and eaten > most.feed
     and kilograms(eaten) == kilograms(most.feed)
-  amount = if is_just_over { "{decimal(eaten, 3)} kg" } else { kilograms(eaten) }
+  amount = if is_just_over { to_the_gram(eaten) } else { kilograms(eaten) }
   fed = "Your fish eat {amount} a day."
 
   if state.feed_limit is some(cap) and cap.feed < max_feed {
@@ -96,10 +96,16 @@ pub view Status() {
       if state.outcome == :sound and state.most_fish is some(most) {
         spare = most - state.current.stock.fish
         <p>
-          if spare > 0 {
-            "It could take {spare.with_commas()} more fish."
-          } else {
-            "It's stocked to capacity."
+          <span>
+            if spare > 0 {
+              "It could take {spare.with_commas()} more fish."
+            } else {
+              "It's stocked to capacity."
+            }
+          </span>
+          if state.outlook is :planned(plan) and plan.first_failing_day() is some(day) {
+            " "
+            <span class="outgrown">"As the fish grow, day {day.with_commas()} is the first to fail."</span>
           }
         </p>
       }

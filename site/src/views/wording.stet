@@ -2,6 +2,7 @@
 import ../rules/bottleneck { Cause, treated_by }
 import ../rules/capacity { load_on }
 import ../rules/design { Design }
+import ../rules/growth { NoPlan, last_day }
 import ../rules/limits { Limit, room_for }
 import ../rules/parts { Kind }
 import ../rules/water { Substance, settled }
@@ -78,6 +79,27 @@ fn flow_problems(design: Design) -> List<Text> {
   }
 
   found
+}
+
+// Names every limit that the design's stock breaks, as Headroom would.
+pub fn broken_limits(design: Design) -> Text {
+  load = load_on(design) else return "The water doesn't go round."
+  var broken = Limit.all.filter(it => not it.is_met(design, load)).map(it => it.title.lower_ascii())
+  if design.stock.fish > room_for(design) { broken.push("density") }
+  last = broken.pop() else return "It meets every limit."
+  if broken.is_empty() {
+    "It breaks the limit on {last}."
+  } else {
+    "It breaks the limits on {broken.join(", ")} and {last}."
+  }
+}
+
+pub fn why_unplanned(why: NoPlan) -> Text {
+  match why {
+    :no_harvest_weight => "There's no plan yet. Enter a harvest weight under Stock to make one."
+    :already_grown => "There's no plan, because the harvest weight isn't above today's weight."
+    :too_slow => "There's no plan, because the fish don't reach the harvest weight by day {last_day.with_commas()}."
+  }
 }
 
 pub fn culprit(design: Design, cause: Cause) -> Text {

@@ -1,0 +1,137 @@
+// The Growth tab. Unless a test says otherwise, it's the grow-out hall, whose plan is to harvest at
+// 8 kg with a conversion of 1.5.
+import test_tabs { BrowserTab, css, open_tab }
+import ./steps { add_feed_row, enter, headlines, open_sample, status }
+
+with test_tabs
+
+fn open_growth() -> BrowserTab {
+  tab = open_tab("/")
+  tab.click("Stock")
+  tab.click("Growth")
+  tab
+}
+
+fn harvest(tab: BrowserTab) -> List<Text> { tab.texts(css("#harvest dd")) }
+
+fn first_failure(tab: BrowserTab) -> List<Text> { tab.texts(css("#first-failure dd")) }
+
+fn largest_batch(tab: BrowserTab) -> Text { tab.texts(css("#largest-batch .amount")).join("") }
+
+fn warning(tab: BrowserTab) -> List<Text> { tab.texts(css(".verdict .outgrown")) }
+
+test "a good verdict gives the first failing day, and the tab says what it breaks" {
+  tab = open_growth()
+  expect status(tab) == ["The loop settles within every limit"]
+    and headlines(tab)[0] == "1,235 fish"
+  expect warning(tab) == ["As the fish grow, day 5 is the first to fail."]
+  expect first_failure(tab) == [
+    "Day 5",
+    "It breaks the limit on tank oxygen.",
+    "That's with 1,200 fish of 5.169 kg, fed 1.00%.",
+  ]
+  expect harvest(tab)[..2] == ["Day 71", "1,200 fish and 9,600 kg, after 5,425.752 kg of feed."]
+  expect largest_batch(tab) == "771 fish"
+}
+
+test "the largest batch is stocked by its button, and one undo takes that back" {
+  tab = open_growth()
+  tab.click("Stock 771 fish")
+  expect tab.value("Number of fish") == "771"
+  expect first_failure(tab)[0] == "None" and warning(tab).is_empty()
+  tab.click("Undo")
+  expect tab.value("Number of fish") == "1200" and tab.is_disabled("Undo")
+  enter(tab, "Number of fish", "772")
+  expect first_failure(tab)[0] == "Day 71"
+}
+
+test "the feed table changes the harvest and the largest batch" {
+  tab = open_growth()
+  enter(tab, "Number of fish", "1000")
+  add_feed_row(tab, "7", "0.6")
+  add_feed_row(tab, "4", "2")
+  expect harvest(tab)[0] == "Day 84" and first_failure(tab)[0] == "Day 32"
+  expect largest_batch(tab) == "885 fish"
+}
+
+test "losses come off the harvest" {
+  tab = open_growth()
+  enter(tab, "Number of fish", "1000")
+  enter(tab, "Losses every 30 days %", "2")
+  expect harvest(tab)[1..]
+    == ["961 fish and 7,688 kg, after 4,448.041 kg of feed.", "On the way, 39 lost and 0 thinned."]
+  expect first_failure(tab)[0] == "Day 35" and largest_batch(tab) == "802 fish"
+}
+
+test "a day can fail on density alone" {
+  tab = open_growth()
+  enter(tab, "Number of fish", "1000")
+  enter(tab, "Daily feed, by body weight %", "0.4")
+  enter(tab, "Harvest weight kg", "12")
+  expect first_failure(tab) == [
+    "Day 245",
+    "It breaks the limit on density.",
+    "That's with 1,000 fish of 9.602 kg, fed 0.40%.",
+  ]
+  expect harvest(tab)[0] == "Day 329" and largest_batch(tab) == "800 fish"
+}
+
+test "every broken limit is named, and a bad verdict stays about today" {
+  tab = open_growth()
+  enter(tab, "Number of fish", "2000")
+  expect first_failure(tab)[..2]
+    == ["Day 0", "It breaks the limits on tank oxygen, filter oxygen, ammonia and density."]
+  expect warning(tab).is_empty()
+
+  // Thinning mends day 0, but the fish haven't been taken out yet.
+  enter(tab, "Thin every days", "30")
+  expect first_failure(tab)[0] == "None" and status(tab)[0].starts_with("Failing")
+}
+
+test "fry in the nursery fail only on harvest day" {
+  tab = open_growth()
+  open_sample(tab, "Nursery")
+  for (label, typed) in [
+    ("Weight of each kg", "0.003"),
+    ("Daily feed, by body weight %", "5"),
+    ("Harvest weight kg", "0.1"),
+    ("Feed conversion kg/kg", "1"),
+    ("Losses every 30 days %", "0"),
+    ("Thin every days", ""),
+    ("Row 1, from kg", "0.02"),
+    ("Row 1, daily feed %", "3"),
+    ("Row 2, from kg", "0.05"),
+    ("Row 2, daily feed %", "2"),
+  ] {
+    enter(tab, label, typed)
+  }
+
+  expect first_failure(tab)[..2] == ["Day 106", "It breaks the limit on tank oxygen."]
+  expect harvest(tab)[0] == "Day 106" and largest_batch(tab) == "3,997 fish"
+}
+
+test "a loop whose water doesn't go round fails on day 0, and has no batch" {
+  tab = open_growth()
+  enter(tab, "Thin every days", "30")
+  tab.click("Parts")
+  tab.click("High-lift pump")
+  enter(tab, "Water level m", "1")
+  expect first_failure(tab)[..2] == ["Day 0", "The water doesn't go round."]
+  expect harvest(tab)[2] == "On the way, 0 lost and 0 thinned."
+  expect largest_batch(tab) == "None" and tab.count(css("#largest-batch button")) == 0
+}
+
+test "each way to have no plan has its own reason" {
+  tab = open_growth()
+  (label, typed, reason) = each(
+    ("Harvest weight kg", "5", "the harvest weight isn't above today's weight"),
+    (
+      "Daily feed, by body weight %",
+      "0.01",
+      "the fish don't reach the harvest weight by day 3,650",
+    ),
+  )
+  enter(tab, label, typed)
+  expect tab.texts(css(".report .empty")) == ["There's no plan, because {reason}."]
+  expect harvest(tab).is_empty() and warning(tab).is_empty()
+}
