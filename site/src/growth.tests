@@ -135,3 +135,49 @@ test "each way to have no plan has its own reason" {
   expect tab.texts(css(".report .empty")) == ["There's no plan, because {reason}."]
   expect harvest(tab).is_empty() and warning(tab).is_empty()
 }
+
+fn rows(tab: BrowserTab, table: Str) -> List<Text> {
+  cells = tab.texts(css(".{table} tbody td"))
+  cells.chunks(tab.count(css(".{table} thead th"))).map(row => row.join(" | "))
+}
+
+test "the table has every 30th day and the harvest" {
+  tab = open_growth()
+  expect rows(tab, "months") == [
+    "0 | 1,200 | 5.000 kg | 60.000 kg | 50.0 kg/m³ | Safe",
+    "30 | 1,200 | 6.103 kg | 73.236 kg | 61.0 kg/m³ | Fails",
+    "60 | 1,200 | 7.450 kg | 89.400 kg | 74.5 kg/m³ | Fails",
+    "71, harvest | 1,200 | 8.000 kg | 96.000 kg | 80.0 kg/m³ | Fails",
+  ]
+
+  enter(tab, "Harvest weight kg", "7.45")
+  expect rows(tab, "months").map(row => row.cut('|').0.trim()) == ["0", "30", "60, harvest"]
+}
+
+test "each thinning that takes fish is listed" {
+  tab = open_growth()
+  enter(tab, "Losses every 30 days %", "2")
+  enter(tab, "Thin every days", "30")
+  expect rows(tab, "thinnings")
+    == ["0 | 182 | 5.000 kg", "30 | 164 | 6.103 kg", "60 | 47 | 7.450 kg"]
+  expect rows(tab, "months")[1] == "30 | 834 | 6.103 kg | 50.900 kg | 42.4 kg/m³ | Safe"
+  expect harvest(tab)[1..] == [
+    "771 fish and 6,168 kg, after 4,021.993 kg of feed.",
+    "On the way, 36 lost and 393 thinned.",
+  ]
+  expect first_failure(tab)[0] == "None" and largest_batch(tab) == "802 fish"
+
+  enter(tab, "Number of fish", "830")
+  expect rows(tab, "thinnings") == ["60 | 27 | 7.450 kg"]
+  enter(tab, "Number of fish", "802")
+  expect tab.is_visible("No thinning takes any fish.")
+}
+
+test "a ten-year plan's rows can all be reached" {
+  tab = open_growth()
+  enter(tab, "Daily feed, by body weight %", "0.02")
+  enter(tab, "Harvest weight kg", "8.1")
+  expect harvest(tab)[0] == "Day 3,616" and rows(tab, "months").size == 25
+  tab.click("Page 5")
+  expect rows(tab, "months").last()?.starts_with("3,616, harvest | 1,200 | 8.100 kg") == true
+}

@@ -4,6 +4,7 @@ import ../rules/design { max_fish }
 import ../state
 import ../views/numbers { to_the_gram }
 import ../views/wording
+import ./growth_tables { Months, Thinnings }
 
 pub view Growth() {
   match state.outlook {
@@ -14,6 +15,8 @@ pub view Growth() {
         <FirstFailure plan={plan}/>
         <LargestBatch plan={plan}/>
       </dl>
+      if state.current.plan.thinning is not none { <Thinnings plan={plan}/> }
+      <Months plan={plan}/>
     }
   }
 }
@@ -27,7 +30,9 @@ view Harvest(plan: Forecast) {
     <dt>"Harvest"</dt>
     <dd class="amount">"Day {plan.harvest_day().with_commas()}"</dd>
     <dd>"{fish.with_commas()} fish and {crop}, after {to_the_gram(plan.feed_eaten())} of feed."</dd>
-    <dd class="muted">"On the way, {lost.with_commas()} lost and {thinned.with_commas()} thinned."</dd>
+    <dd class="muted">
+      "On the way, {lost.with_commas()} lost and {thinned.with_commas()} thinned."
+    </dd>
   </div>
 }
 

@@ -7,7 +7,7 @@ import ../rules/limits { Limit, room_for }
 import ../rules/upgrades { upgrades }
 import ../rules/water { Load }
 import ../state
-import ../views/numbers { decimal, euros, milligrams, rounded }
+import ../views/numbers { decimal, density, euros, milligrams }
 import ./columns { plain_column }
 
 // `fish` is how many this limit alone would allow, or none if no amount of feed would break it.
@@ -15,13 +15,11 @@ data Margin { limit: Text, now: Text, bound: Text, is_met: Bool, fish: Int? }
 pub Margin is fields.Fields
 
 fn density_margin(design: Design) -> Margin {
-  (stock, liters) = (design.stock, design.tank_liters())
-  millionths = (stock.fish * stock.weight.units * 1_000_000).ceil_div(liters)
   Margin {
     limit: "Density",
-    now: "{rounded(millionths, 1, design.limits.density * 1_000_000)} kg/m³",
+    now: density(design, design.stock),
     bound: "≤ {design.limits.density}",
-    is_met: stock.fish <= room_for(design),
+    is_met: design.stock.fish <= room_for(design),
     fish: room_for(design),
   }
 }

@@ -22,6 +22,15 @@ pub fn Forecast.feed_eaten(self) -> Int { @days[..@harvest_day()].sum(day => Int
 
 pub fn Forecast.first_failing_day(self) -> Size? { @days.find_where(day => not day.is_safe) }
 
+pub fn Forecast.days_where(self, test: fn(Size, Day) -> Bool) -> List<Size> {
+  var found = List<Size>()
+  for at, day in @days {
+    if test(at, day) { found.push(at) }
+  }
+
+  found
+}
+
 pub fn forecast(design: Design) -> Forecast fails NoPlan {
   grown = grow(design.stock, design.plan)
   feed_cap = most_feed(design)

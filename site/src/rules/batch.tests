@@ -8,7 +8,7 @@ fn hall(fish: FishCount, plan: Plan) -> Design {
 }
 
 fn failing_days(found: Forecast) -> List<Int> {
-  days_from(0, found.harvest_day()).filter(day => not found.days[day].is_safe)
+  found.days_where((_, day) => not day.is_safe).map(day => Int(day))
 }
 
 fn days_from(first: Int, last: Int) -> List<Int> {

@@ -133,6 +133,11 @@ pub fn Design.tank_liters(self) -> Int {
   tanks.units * tanks.figures.volume.units * 100
 }
 
+// How crowded this stock would make the tanks, in millionths of a kg/m³.
+pub fn Design.density_of(self, stock: Stock) -> Int {
+  (stock.fish * stock.weight.units * 1_000_000).ceil_div(@tank_liters())
+}
+
 pub fn Design.positions_of(self, kind: Kind) -> List<Size> {
   var found = List<Size>()
   for at, part in @parts {

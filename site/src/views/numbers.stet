@@ -1,4 +1,5 @@
 // Writes the rules' whole numbers in the units that a farmer uses.
+import ../rules/design { Design, Stock }
 import ../rules/water { Substance }
 
 // Writes a count of tenths or hundredths as a decimal.
@@ -32,6 +33,10 @@ pub fn rounded(millionths: Int, least_places: Size, limit: Int?) -> Text {
   }
 
   decimal(millionths, 6)
+}
+
+pub fn density(design: Design, stock: Stock) -> Text {
+  "{rounded(design.density_of(stock), 1, design.limits.density * 1_000_000)} kg/m³"
 }
 
 pub fn milligrams(nanograms: Int, substance: Substance, limit: Int? = none) -> Text {

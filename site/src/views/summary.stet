@@ -105,7 +105,9 @@ pub view Status() {
           </span>
           if state.outlook is :planned(plan) and plan.first_failing_day() is some(day) {
             " "
-            <span class="outgrown">"As the fish grow, day {day.with_commas()} is the first to fail."</span>
+            <span class="outgrown">
+              "As the fish grow, day {day.with_commas()} is the first to fail."
+            </span>
           }
         </p>
       }
