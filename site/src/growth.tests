@@ -144,14 +144,15 @@ fn rows(tab: BrowserTab, table: Str) -> List<Text> {
 test "the table has every 30th day and the harvest" {
   tab = open_growth()
   expect rows(tab, "months") == [
-    "0 | 1,200 | 5.000 kg | 60.000 kg | 50.0 kg/m³ | Safe",
-    "30 | 1,200 | 6.103 kg | 73.236 kg | 61.0 kg/m³ | Fails",
-    "60 | 1,200 | 7.450 kg | 89.400 kg | 74.5 kg/m³ | Fails",
-    "71, harvest | 1,200 | 8.000 kg | 96.000 kg | 80.0 kg/m³ | Fails",
+    "Day 0 | 1,200 | 5.000 kg | 60.000 kg | 50.0 kg/m³ | Safe",
+    "Day 30 | 1,200 | 6.103 kg | 73.236 kg | 61.0 kg/m³ | Fails",
+    "Day 60 | 1,200 | 7.450 kg | 89.400 kg | 74.5 kg/m³ | Fails",
+    "Day 71, harvest | 1,200 | 8.000 kg | 96.000 kg | 80.0 kg/m³ | Fails",
   ]
 
   enter(tab, "Harvest weight kg", "7.45")
-  expect rows(tab, "months").map(row => row.cut('|').0.trim()) == ["0", "30", "60, harvest"]
+  expect rows(tab, "months").map(row => row.cut('|').0.trim())
+    == ["Day 0", "Day 30", "Day 60, harvest"]
 }
 
 test "each thinning that takes fish is listed" {
@@ -160,7 +161,7 @@ test "each thinning that takes fish is listed" {
   enter(tab, "Thin every days", "30")
   expect rows(tab, "thinnings")
     == ["0 | 182 | 5.000 kg", "30 | 164 | 6.103 kg", "60 | 47 | 7.450 kg"]
-  expect rows(tab, "months")[1] == "30 | 834 | 6.103 kg | 50.900 kg | 42.4 kg/m³ | Safe"
+  expect rows(tab, "months")[1] == "Day 30 | 834 | 6.103 kg | 50.900 kg | 42.4 kg/m³ | Safe"
   expect harvest(tab)[1..] == [
     "771 fish and 6,168 kg, after 4,021.993 kg of feed.",
     "On the way, 36 lost and 393 thinned.",
@@ -179,5 +180,59 @@ test "a ten-year plan's rows can all be reached" {
   enter(tab, "Harvest weight kg", "8.1")
   expect harvest(tab)[0] == "Day 3,616" and rows(tab, "months").size == 25
   tab.click("Page 5")
-  expect rows(tab, "months").last()?.starts_with("3,616, harvest | 1,200 | 8.100 kg") == true
+  expect rows(tab, "months").last()?.starts_with("Day 3,616, harvest | 1,200 | 8.100 kg") == true
+}
+
+test "the chart draws each day's feed and density against their limits" {
+  tab = open_growth()
+  enter(tab, "Harvest weight kg", "5.2")
+
+  // The fish weigh 5.000, 5.034, 5.067, 5.101, 5.135, 5.169 and 5.200 kg. The line is 400 high at
+  // the last day's 62.4 kg of feed, and at the limit of 80 kg/m³.
+  expect tab.attribute(css("#feed-chart .amounts"), "d")
+    == "M0 -384 H1 V-387 H2 V-389 H3 V-392 H4 V-395 H5 V-397 H6 V-400 H7"
+  expect tab.attribute(css("#feed-chart .bound"), "d") == "M0 -395 H7"
+  expect tab.attribute(css("#density-chart .amounts"), "d")
+    == "M0 -250 H1 V-251 H2 V-253 H3 V-255 H4 V-256 H5 V-258 H6 V-260 H7"
+  expect tab.attribute(css("#density-chart .bound"), "d") == "M0 -400 H7"
+  expect tab.texts(css(".plot figcaption span")) == [
+    "Daily feed, up to 62.400 kg",
+    "Feed cap, 61.758 kg",
+    "Density, up to 52.0 kg/m³",
+    "Your limit, 80 kg/m³",
+  ]
+}
+
+test "the chart marks just the days that fail" {
+  tab = open_growth()
+  expect tab.texts(css(".failing-days")) == ["Failing days: 5 to 71"]
+  enter(tab, "Number of fish", "772")
+  expect tab.texts(css(".failing-days")) == ["Failing days: 71"]
+
+  enter(tab, "Number of fish", "1000")
+  add_feed_row(tab, "7", "0.6")
+  expect tab.texts(css(".failing-days")) == ["Failing days: 32 to 50"]
+  for chart in ["feed-chart", "density-chart"] {
+    expect tab.attribute(css("#{chart} .failing"), "d") == "M32 0 V-440 H51 V0 Z"
+  }
+
+  tab.click("Stock 885 fish")
+  expect tab.count(css(".failing-days")) == 0
+    and tab.attribute(css("#feed-chart .failing"), "d") == ""
+}
+
+test "the chart draws no feed cap if there's none" {
+  tab = open_growth()
+  for field in ["Oxygen used g", "Ammonia nitrogen made g", "Solids made g"] {
+    enter(tab, field, "0")
+  }
+
+  expect tab.count(css("#feed-chart .bound")) == 0 and tab.is_visible("No feed cap")
+}
+
+test "the Growth tab and the plan's entries fit a phone" {
+  tab = open_growth()
+  open_sample(tab, "Nursery")
+  tab.resize(360, 740)
+  expect not tab.overflows_horizontally(css("html"))
 }

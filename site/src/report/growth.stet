@@ -4,6 +4,7 @@ import ../rules/design { max_fish }
 import ../state
 import ../views/numbers { to_the_gram }
 import ../views/wording
+import ./growth_chart { GrowthChart }
 import ./growth_tables { Months, Thinnings }
 
 pub view Growth() {
@@ -15,6 +16,7 @@ pub view Growth() {
         <FirstFailure plan={plan}/>
         <LargestBatch plan={plan}/>
       </dl>
+      <GrowthChart plan={plan}/>
       if state.current.plan.thinning is not none { <Thinnings plan={plan}/> }
       <Months plan={plan}/>
     }

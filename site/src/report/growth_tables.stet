@@ -42,7 +42,7 @@ pub view Thinnings(plan: Forecast) {
 fn month_at(plan: Forecast, at: Size) -> Month {
   day = plan.days[at]
   Month {
-    day: if at == plan.harvest_day() { "{at.with_commas()}, harvest" } else { at.with_commas() },
+    day: "Day {at.with_commas()}{if at == plan.harvest_day() { ", harvest" } else { "" }}",
     fish: day.stock.fish.with_commas(),
     weight: to_the_gram(day.stock.weight.units),
     feed: to_the_gram(day.feed()),
@@ -56,12 +56,12 @@ pub view Months(plan: Forecast) {
     .days_where((at, _) => at % days_between_rows == 0 or at == plan.harvest_day())
     .map(at => month_at(plan, at))
   live columns = [
-    plain_column("day", "Day"),
+    plain_column("day", "When"),
     plain_column("fish", "Fish", numeric: true),
     plain_column("weight", "Weight of each", numeric: true),
     plain_column("feed", "Daily feed", numeric: true),
     plain_column("density", "Density", numeric: true),
-    plain_column("is_safe", "That day"),
+    plain_column("is_safe", "Result"),
   ]
   live table = data_table.table(@rows, row => row.day, @columns)
 

@@ -1,4 +1,5 @@
 .report { padding: 8px 16px 32px }
+.report :global([role="tablist"]) { flex-wrap: wrap }
 .tables { display: grid; grid-template-columns: minmax(0, 1fr); gap: 12px; padding-top: 14px }
 
 @media screen and (min-width: 900px) {

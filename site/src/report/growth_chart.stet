@@ -1,0 +1,118 @@
+// Charts of each day's feed and density against their limits. They stretch to any width, so their
+// words are kept outside the drawing.
+import ../rules/batch { Forecast }
+import ../rules/design { max_feed }
+import ../state
+import ../views/numbers { density, to_the_gram }
+
+// A day is one unit wide. The highest figure is drawn this high, with a little room above.
+const tallest = 400
+const height = 440
+
+const most_ticks = 6
+
+// Days in a row that all fail.
+data Spell { first: Int, last: Int }
+
+fn failing_spells(plan: Forecast) -> List<Spell> {
+  var spells = List<Spell>()
+  for day in plan.days_where((_, it) => not it.is_safe) {
+    if spells.last()?.last == day - 1 {
+      spells[spells.size - 1].last = day
+    } else {
+      spells.push(Spell { first: day, last: day })
+    }
+  }
+
+  spells
+}
+
+fn Spell.text(self) -> Text {
+  if @first == @last {
+    @first.with_commas()
+  } else {
+    "{@first.with_commas()} to {@last.with_commas()}"
+  }
+}
+
+pub view GrowthChart(plan: Forecast) {
+  design = state.current
+  spells = failing_spells(plan)
+  feeds = plan.days.map(day => Int(day.feed()))
+  densest = plan.days.max_by(day => design.density_of(day.stock)) else panic("there's a day 0")
+  has_cap = plan.feed_cap < max_feed
+
+  <div class="plots">
+    <Plot
+      id="feed-chart"
+      title="Daily feed, up to {to_the_gram(feeds.max() else 0)}"
+      amounts={feeds}
+      bound={if has_cap { plan.feed_cap } else { none }}
+      bound_title={if has_cap { "Feed cap, {to_the_gram(plan.feed_cap)}" } else { "No feed cap" }}
+      spells={spells}
+    />
+    <Plot
+      id="density-chart"
+      title="Density, up to {density(design, densest.stock)}"
+      amounts={plan.days.map(day => design.density_of(day.stock))}
+      bound={design.limits.density * 1_000_000}
+      bound_title="Your limit, {design.limits.density} kg/m³"
+      spells={spells}
+    />
+  </div>
+  if not spells.is_empty() {
+    <p class="failing-days">"Failing days: {spells.map(spell => spell.text()).join(", ")}"</p>
+  }
+}
+
+view Plot(
+  id: HtmlName,
+  title: Str,
+  amounts: [Int],
+  bound: Int?,
+  bound_title: Str,
+  spells: [Spell],
+) {
+  days = amounts.size
+  full_scale = max(amounts.max() else 1, bound else 0)
+  bands = spells.map(spell => "M{spell.first} 0 V-{height} H{spell.last + 1} V0 Z")
+
+  <figure id={id} class="plot">
+    <figcaption>
+      <span class="amounts-key">{title}</span>
+      <span class.bound-key={bound is not none}>{bound_title}</span>
+    </figcaption>
+    <svg viewBox="0 -{height} {days} {height}" preserveAspectRatio="none" aria-hidden="true">
+      <path class="failing" d={bands.join(" ")}/>
+      if bound is some(limit) {
+        <path class="bound" d="M0 {-limit * tallest / full_scale} H{days}"/>
+      }
+      <path class="amounts" d={steps(amounts.map(amount => amount * tallest / full_scale))}/>
+    </svg>
+    <div class="axis muted" aria-hidden="true">
+      for day in ticks(days) {
+        <small style.left="{(F64(day) + 0.5) * 100.0 / F64(days)}%">
+          if day == 0 { "Day 0" } else { {day.with_commas()} }
+        </small>
+      }
+    </div>
+  </figure>
+}
+
+// The line is level across each day, and only turns where its height changes.
+fn steps(heights: [Int]) -> Text {
+  var path = "M0 {-heights[0]}"
+  for day in 1..heights.size {
+    if heights[day] != heights[day - 1] { path += " H{day} V{-heights[day]}" }
+  }
+
+  "{path} H{heights.size}"
+}
+
+fn ticks(days: Size) -> List<Int> {
+  step = [1, 2, 5, 10, 30, 60, 90, 180, 365].first_where(it => it * most_ticks >= days) else 730
+  List.filled_by(days.ceil_div(step), at => at * step)
+}
+
+expect ticks(2) == [0, 1] and ticks(72) == [0, 30, 60]
+expect ticks(3651) == [0, 730, 1460, 2190, 2920, 3650]
