@@ -200,7 +200,7 @@ test "narrow pipes take the blame when another pump wouldn't help" {
   tab.click("Parts")
   tab.click("One more low-lift pump")
   expect headlines(tab) == ["500 fish", "75.1 kg a day", "The pipes", "193.9 m³/h"]
-  expect tab.has_text(css("#culprit"), "They're too narrow for another pump to help.")
+  expect tab.has_text(css("#culprit"), "The pipes are too narrow for another pump to help.")
   expect tab.count(css(".cap-tag")) == 0
 
   // A fourth loses no fish. Its levels leave room for a fifth, so then the pump is rightly blamed.

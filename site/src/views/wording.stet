@@ -119,6 +119,6 @@ pub table reason(cause: Cause) -> Str {
   :starved(_)     => "Its bacteria need more oxygen."
   :too_slow(_)    => "The water doesn't go round fast enough."
   :all_pumps      => "It takes another pump in each set to move more water."
-  :narrow_pipes   => "They're too narrow for another pump to help."
+  :narrow_pipes   => "The pipes are too narrow for another pump to help."
   :ineffective(_) => "One more of this part wouldn't help, so check its figures."
 }
