@@ -3,7 +3,7 @@ import browser
 import codec
 import json
 import router
-import widgets/toasts
+import ./notices
 import ./rules/design { Design }
 import ./state
 
@@ -13,9 +13,9 @@ pub action copy_link() {
   address = window.location.href
   link = "{address.cut('#').0}#{codec.base64_url(json.encode(state.at_rest))}"
   if await Clipboard.write(link) {
-    toasts.show("A link to this loop was copied.", kind: :success)
+    notices.show("A link to this loop was copied.", kind: :success)
   } else {
-    toasts.show("This browser wouldn't copy the link.", kind: :error)
+    notices.show("This browser wouldn't copy the link.", kind: :error)
   }
 }
 
@@ -33,6 +33,6 @@ task open_link {
   router.replace("/")
   match read_link(fragment) {
     some(design) => state.open(design)
-    none => toasts.show("That link is damaged, so it wasn't opened.", kind: :error)
+    none => notices.show("That link is damaged, so it wasn't opened.", kind: :error)
   }
 }

@@ -2,7 +2,7 @@
 import storage
 import extra/undo
 import widgets/dialog
-import widgets/toasts
+import ./notices
 import ./rules/batch { Forecast, forecast }
 import ./rules/bottleneck { bottleneck }
 import ./rules/capacity { capacity, load_on, verdict }
@@ -118,7 +118,7 @@ pub fn swap(id: u8, model: Model) {
   was = copy @saved.value.parts[at]
   change_and_level(it => swap_model(edit it, at, model))
   if was.figures != sample_figures(was.model) {
-    toasts.show(
+    notices.show(
       "The figures that you entered were replaced by this type's samples. Undo brings them back.",
       kind: :warning,
     )
@@ -138,17 +138,17 @@ fn change_and_level(make_change: fn(edit Design)) {
   before = copy @saved.value.parts
   change(make_change)
   if @saved.value.parts.any(now => before.any(was => was.id == now.id and was.level != now.level)) {
-    toasts.show("The levels were set again, so that the water still falls.")
+    notices.show("The levels were set again, so that the water still falls.")
   }
 }
 
 pub fn set_levels() {
   match releveled(@saved.value) {
-    none => toasts.show(
+    none => notices.show(
       "No levels were found that work. Try a stronger pump or wider pipes.",
       kind: :warning,
     )
-    some(mended) if mended == @saved.value => toasts.show("The levels are already set.")
+    some(mended) if mended == @saved.value => notices.show("The levels are already set.")
     some(mended) => change(it => it = mended)
   }
 }

@@ -1,4 +1,4 @@
-import test_tabs { css, open_tab }
+import test_tabs { css, open_tab, wait }
 import ./steps { add_part, drawn_parts, enter, headlines, open_sample, status }
 
 with test_tabs
@@ -95,6 +95,27 @@ test "a damaged link leaves the saved loop alone" {
   tab.visit("/#eyJwYXJ0cyI6")
   expect tab.is_visible("That link is damaged, so it wasn't opened.")
   expect headlines(tab)[0] == "1,760 fish"
+}
+
+test "a notice that's repeated shows once, beside any different one" {
+  tab = open_tab("/")
+  (copied, damaged) =
+    ("A link to this loop was copied.", "That link is damaged, so it wasn't opened.")
+  for _ in 0..3 {
+    tab.click("Copy a link")
+    tab.visit("/#eyJwYXJ0cyI6")
+  }
+
+  expect tab.count(css(".toast")) == 2 and tab.is_visible(copied) and tab.is_visible(damaged)
+}
+
+test "a notice shows again once it has gone, by itself or by its button" {
+  tab = open_tab("/")
+  tab.click("Copy a link")
+  if each(false, true) { tab.click("Dismiss") } else { wait(6s) }
+  expect tab.count(css(".toast")) == 0
+  tab.click("Copy a link")
+  expect tab.count(css(".toast")) == 1
 }
 
 test "the page says what its model leaves out" {
