@@ -101,3 +101,42 @@ test "a tap selects a part, but a finger that scrolls past doesn't" {
   tab.tap(css(".stage .name", text: "Drum screen"))
   expect tab.texts(css(".stage.selected .name")) == ["Drum screen"]
 }
+
+fn open_phone(width: Int) -> BrowserTab {
+  tab = open_blank_tab()
+  tab.add_touch_screen()
+  tab.resize(width, 900)
+  tab.visit("/")
+  tab
+}
+
+test "on a phone, the picture opens at the tanks, at its full height and large enough to read" {
+  tab = open_phone(each(320, 390, 740))
+  (picture, frame) = (tab.bounding_box(css("#side-view")), tab.bounding_box(css(".zoomable-frame")))
+
+  // The smallest words are 11 units high, of the 1,040 that it's wide.
+  expect picture.width * 11.0 / 1040.0 >= 10.0
+  expect (picture.x - frame.x).abs() < 1.0 and (picture.height - frame.height).abs() < 1.0
+  expect not tab.overflows_horizontally(css("html"))
+}
+
+test "on a phone, a finger drags the picture along, and a button shows all of it" {
+  tab = open_phone(390)
+  frame = css(".zoomable-frame")
+  tab.finger_down(frame, 330.0, 100.0)
+  for x in [300.0, 200.0, 30.0] { tab.finger_move(frame, x, 100.0) }
+
+  tab.finger_up()
+  expect tab.bounding_box(css("#side-view")).x < -200.0
+  tab.click("Show all")
+  wait(1s)
+  expect tab.bounding_box(css("#side-view")).width < 390.0
+}
+
+test "the whole picture shows again in a wide window" {
+  tab = open_phone(390)
+  tab.resize(1300, 900)
+  wait(1s)
+  (picture, frame) = (tab.bounding_box(css("#side-view")), tab.bounding_box(css(".zoomable-frame")))
+  expect (picture.width - frame.width).abs() < 1.0 and (picture.height - frame.height).abs() < 1.0
+}

@@ -1,7 +1,8 @@
 // The side view of the loop.
 import page
+import viewport
 import extra/sortable/dragging
-import extra/zoomable { Zoomable }
+import extra/zoomable { Zoom, Zoomable }
 import ../rules/design { max_feed }
 import ../rules/limits { room_for }
 import ../rules/parts { Part }
@@ -20,7 +21,29 @@ data Grip { id: u8 = 0, level: Int = 0, y: F64 = 0.0 }
 const lanes_top = scene_height + 44
 const height = lanes_top + Substance.all.size * lane_height
 
+// Under this width, the page is one column, and the picture takes all of it but the margins.
+const narrowest_desk = 900
+const page_margins = 34
+
+// The picture's smallest words are 10 pixels high when it's this wide.
+const readable_width = 950
+
+// How far the picture starts zoomed in, so that its words can be read on a phone.
+fn opening_scale(window: Int) -> F64 {
+  if window >= narrowest_desk { return 1.0 }
+  F64(readable_width) / F64(max(window - page_margins, readable_width / 4))
+}
+
 pub view SideView(on.pick) {
+  live opening = opening_scale(viewport.width)
+  var zoom = at_the_tanks(@opening)
+
+  task fit_the_window {
+    restart on @opening
+
+    @zoom = at_the_tanks(@opening)
+  }
+
   live parts = state.current.parts
 
   // The scale holds still during a drag, so that the part stays under the pointer.
@@ -65,7 +88,13 @@ pub view SideView(on.pick) {
     )
   }
 
-  <Zoomable label="Side view of the loop" most={4.0}>
+  <Zoomable
+    label="Side view of the loop"
+    most={4.0}
+    zoom={edit @zoom}
+    class.tall={@opening > 1.0}
+    class.sideways={1.0 < @zoom.scale <= @opening}
+  >
     <svg id="side-view" class="side-view" viewBox="0 0 {width} {height}">
       <Paints/>
       <Hall scale={@scale}/>
@@ -117,16 +146,19 @@ pub view SideView(on.pick) {
       }
     </svg>
   </Zoomable>
-  <Key/>
+  <Key is_cut_off={@opening > 1.0}/>
 }
 
-view Key() {
+fn at_the_tanks(scale: F64) -> Zoom { Zoom(scale: scale, x: 0.5 / scale) }
+
+view Key(is_cut_off: Bool) {
   <p class="key muted">
     <span class="falls">"Falls by gravity"</span>
     <span class="lifted">"Pumped"</span>
     <span class="stopped">"Can't flow"</span>
     <span class="limit">"Your limit"</span>
     <em class="wide-only">"Click a part to edit it, or drag it up or down."</em>
+    if is_cut_off { <em>"Drag the picture sideways to follow the loop."</em> }
   </p>
 }
 
