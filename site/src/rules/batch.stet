@@ -1,8 +1,11 @@
 // Follows a batch of fish from today through harvest.
 import ./design { Design, Feed, FishCount, Plan, Stock, max_fish }
 import ./growth { NoPlan, grow }
-import ./restocking { capacity_for, most_feed }
-import ./survival { after_losses, most_that_last }
+import ./limits { is_safe }
+import ./restocking { agrees_with_typing, capacity_for, most_feed }
+import ./survival { after_losses, dying, fewer_last, lasts, left_on, most_that_last }
+
+part proofs/batch
 
 // `stock` is what's left after the day's losses and thinning, and is what the day is judged on.
 pub data Day { stock: Stock, lost: Int, thinned: Int, is_safe: Bool }
@@ -20,7 +23,12 @@ pub fn Forecast.harvest(self) -> Stock { @days[@harvest_day()].stock }
 // The grams that are eaten before harvest day.
 pub fn Forecast.feed_eaten(self) -> Int { @days[..@harvest_day()].sum(day => Int(day.feed())) }
 
-pub fn Forecast.first_failing_day(self) -> Size? { @days.find_where(day => not day.is_safe) }
+pub fn Forecast.first_failing_day(self) -> Size? {
+  claim every at in 0..(result else @days.size) { @days[at].is_safe }
+  claim if result is some(first) { not @days[first].is_safe }
+
+  @days.find_where(day => not day.is_safe)
+}
 
 pub fn Forecast.days_where(self, test: fn(Size, Day) -> Bool) -> List<Size> {
   var found = List<Size>()
@@ -32,21 +40,82 @@ pub fn Forecast.days_where(self, test: fn(Size, Day) -> Bool) -> List<Size> {
 }
 
 pub fn forecast(design: Design) -> Forecast fails NoPlan {
+  // A day is called safe just if it would be, were it typed under Stock.
+  claim if succeeds {
+    every day in result.days {
+      day.is_safe == is_safe(design.with_stock(day.stock), day.stock.fish)
+    }
+  }
+
+  // The fish stocked equal the fish lost, thinned and harvested.
+  claim if succeeds {
+    design.stock.fish
+      == result.days.sum(day => day.lost)
+        + result.days.sum(day => day.thinned)
+        + result.harvest().fish
+  }
+
+  // Every batch up to the largest meets every limit through harvest, and no larger one does.
+  claim if succeeds {
+    every fish: FishCount {
+      stays_safe(design, result.days, fish, 0, result.days.size)
+        == (fish <= (result.largest_batch else 0))
+    }
+  }
+
+  claim if succeeds {
+    every at in 0..result.days.size {
+      is_counted(design.stock.fish, design.plan, result.days, at)
+        and is_thinned_least(design, result.days, at)
+    }
+  }
+
+  claim if succeeds and grow(design.stock, design.plan) returns sizes {
+    result.days.size == sizes.size and every at, day in result.days {
+      day.stock.weight == sizes[at].weight and day.stock.feed_rate == sizes[at].feed_rate
+    }
+  }
+
   grown = grow(design.stock, design.plan)
   feed_cap = most_feed(design)
   capacities = grown.map(stock => capacity_for(design, feed_cap, stock))
-  Forecast {
-    days: follow(design.stock.fish, design.plan, grown, capacities),
-    feed_cap,
-    largest_batch: most_that_last(max_fish, design.plan.losses, capacities, 0, grown.size),
+  days = follow(design.stock.fish, design.plan, grown, capacities)
+  prove every at, day in days {
+    every fish: FishCount { is_safe_with(design, day, fish) == (fish <= capacities[at]) }
+  } by {
+    agrees_with_typing(design, Stock { ..day.stock, fish }, fish)
   }
+
+  prove every day in days {
+    day.is_safe == is_safe(design.with_stock(day.stock), day.stock.fish)
+  } by {
+    agrees_with_typing(design, day.stock, day.stock.fish)
+  }
+
+  prove every at in 0..days.size { is_thinned_least(design, days, at) } by {
+    thins_least(design, days, capacities, at)
+  }
+
+  proof finds_the_most(design, days, capacities, max_fish, 0, days.size)
+  largest_batch = most_that_last(max_fish, design.plan.losses, capacities, 0, days.size)
+  Forecast { days, feed_cap, largest_batch }
 }
 
 fn follow(stocked: FishCount, plan: Plan, grown: [Stock], capacities: [Int]) -> List<Day> {
   require grown.size == capacities.size
+  claim result.size == grown.size
+  claim every at in 0..result.size { follows(stocked, plan, grown, capacities, result, at) }
+  claim stocked
+    == result.sum(day => day.lost)
+      + result.sum(day => day.thinned)
+      + fish_before(stocked, result, result.size)
 
   var days = List<Day>(), fish = stocked
   for day, stock in grown {
+    invariant days.size == day and fish == fish_before(stocked, days, day)
+    invariant stocked == days.sum(it => it.lost) + days.sum(it => it.thinned) + fish
+    invariant every at in 0..day { follows(stocked, plan, grown, capacities, days, at) }
+
     alive = after_losses(fish, plan.losses, day)
     kept = after_thinning(alive, plan, capacities, day)
     days.push(Day {
@@ -64,6 +133,7 @@ fn follow(stocked: FishCount, plan: Plan, grown: [Stock], capacities: [Int]) -> 
 
 fn after_thinning(fish: FishCount, plan: Plan, capacities: [Int], day: Size) -> FishCount {
   require day < capacities.size
+  claim result <= fish
 
   interval = plan.thinning else return fish
   harvest = capacities.size - 1

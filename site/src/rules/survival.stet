@@ -11,6 +11,8 @@ pub spec fn dying(fish: FishCount, losses: Losses, day: Size) -> Int {
 
 // How many of the fish that were left on day `first` are still alive on a later one.
 pub spec fn left_on(fish: FishCount, losses: Losses, first: Size, day: Size) -> FishCount {
+  claim result <= fish
+
   if day <= first { return fish }
   before = left_on(fish, losses, first, day - 1)
   before - dying(before, losses, day)
