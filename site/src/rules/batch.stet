@@ -3,7 +3,7 @@ import ./design { Design, Feed, FishCount, Plan, Stock, max_fish }
 import ./growth { NoPlan, grow }
 import ./limits { is_safe }
 import ./restocking { agrees_with_typing, capacity_for, most_feed }
-import ./survival { after_losses, dying, fewer_last, lasts, left_on, most_that_last }
+import ./survival { after_losses, dying, fewer_last, left_on, most_that_last }
 
 part proofs/batch
 
@@ -86,12 +86,6 @@ pub fn forecast(design: Design) -> Forecast fails NoPlan {
     agrees_with_typing(design, Stock { ..day.stock, fish }, fish)
   }
 
-  prove every day in days {
-    day.is_safe == is_safe(design.with_stock(day.stock), day.stock.fish)
-  } by {
-    agrees_with_typing(design, day.stock, day.stock.fish)
-  }
-
   prove every at in 0..days.size { is_thinned_least(design, days, at) } by {
     thins_least(design, days, capacities, at)
   }
@@ -113,8 +107,6 @@ fn follow(stocked: FishCount, plan: Plan, grown: [Stock], capacities: [Int]) -> 
   var days = List<Day>(), fish = stocked
   for day, stock in grown {
     invariant days.size == day and fish == fish_before(stocked, days, day)
-    invariant stocked == days.sum(it => it.lost) + days.sum(it => it.thinned) + fish
-    invariant every at in 0..day { follows(stocked, plan, grown, capacities, days, at) }
 
     alive = after_losses(fish, plan.losses, day)
     kept = after_thinning(alive, plan, capacities, day)

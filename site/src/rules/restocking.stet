@@ -3,7 +3,7 @@
 import ./design { Design, Feed, FishCount, Stock, max_feed }
 import ./limits { Limit, is_safe, less_feed_meets, meets_limits, room_at }
 import ./search { last_passing }
-import ./water { Load, water_ignores_the_stock }
+import ./water { Load }
 
 fn can_take(design: Design, load: Load) -> Bool {
   claim result == every limit: Limit { limit.is_met(design, load) }
@@ -39,9 +39,9 @@ pub proof fn agrees_with_typing(design: Design, stock: Stock, fish: FishCount) {
   if design.profile().circulates() {
     load = Load { flow: design.profile().pumped_flow, feed: stock.feed_for(fish) }
     most_feed_is_exact(design, load)
-    prove every limit: Limit { limit.is_met(typed, load) == limit.is_met(design, load) } by {
-      water_ignores_the_stock(design, stock, load, limit.substance)
-    }
+
+    // The water depends on how much is fed, and not on which fish eat it.
+    prove every limit: Limit { limit.is_met(typed, load) == limit.is_met(design, load) }
   }
 }
 

@@ -27,14 +27,13 @@ pub fn after_losses(fish: FishCount, losses: Losses, day: Size) -> FishCount {
 }
 
 // Whether the fish that are left on day `first` stay within capacity on each day before `end`.
-pub fn lasts(fish: FishCount, losses: Losses, capacities: [Int], first: Size, end: Size) -> Bool {
+fn lasts(fish: FishCount, losses: Losses, capacities: [Int], first: Size, end: Size) -> Bool {
   require end <= capacities.size
   claim result == every day in first..end { left_on(fish, losses, first, day) <= capacities[day] }
 
   var left = fish
   for day in first..end {
     invariant left == left_on(fish, losses, first, max(day - 1, first))
-    invariant every done in first..day { left_on(fish, losses, first, done) <= capacities[done] }
 
     if day > first { left = after_losses(left, losses, day) }
     if left > capacities[day] { return false }

@@ -1,5 +1,5 @@
 // Follows oxygen and waste round a design's loop.
-import ./design { Biology, Design, Feed, Grams, Stock, intake_of }
+import ./design { Biology, Design, Feed, Grams, intake_of }
 import ./hydraulics { Flow }
 import ./junctions { is_plumbed }
 import ./parts { Hundredths, Part, Tenths }

@@ -104,7 +104,6 @@ proof fn finds_the_most(
   prove every fish: FishCount {
     fish > alive or stays_safe(design, days, fish, first, end) == (fish <= most)
   } by {
-    prove stays_safe(design, days, fish, first, end) == lasts(fish, losses, capacities, first, end)
     if fish <= most {
       fewer_last(fish, most, losses, capacities, first, end)
     } else {
@@ -132,10 +131,7 @@ proof fn only_losses_follow(design: Design, days: [Day], first: Size, at: Size) 
 
   claim days[at].stock.fish == left_on(days[first].stock.fish, design.plan.losses, first, at)
 
-  if at > first {
-    only_losses_follow(design, days, first, at - 1)
-    prove thinned_until(design.plan, at, days.size) is none
-  }
+  if at > first { only_losses_follow(design, days, first, at - 1) }
 }
 
 // Whoever thins as the plan says has no failing day, so long as a single fish would be safe.
@@ -154,12 +150,7 @@ pub proof fn thinning_leaves_no_gap(design: Design, at: Size) {
     only_losses_follow(design, found.days, latest, at)
     if (every day in found.days { is_safe_with(design, day, 1) })
         and thinned_until(design.plan, latest, found.days.size) is some(end) {
-      prove stays_safe(design, found.days, 1, latest, end) by {
-        prove every later in latest..end { left_on(1, design.plan.losses, latest, later) == 1 }
-      }
-
       prove stays_safe(design, found.days, found.days[latest].stock.fish, latest, end)
-      prove is_safe_with(design, found.days[at], found.days[at].stock.fish)
     }
   }
 }

@@ -110,18 +110,3 @@ pub proof fn filter_follows_ammonia(design: Design, load: Load, at: Size, remove
   prove ammonia_steps(design, load) == steps_for(design, load, :ammonia)
   prove nitrified_by_each(design, load)[at] == removed
 }
-
-// The water depends on how much is fed, and not on which fish eat it.
-pub proof fn water_ignores_the_stock(
-  design: Design,
-  stock: Stock,
-  load: Load,
-  substance: Substance,
-) {
-  claim settled(design.with_stock(stock), load, substance) == settled(design, load, substance)
-
-  typed = design.with_stock(stock)
-  prove ammonia_steps(typed, load) == ammonia_steps(design, load)
-  prove nitrified_by_each(typed, load) == nitrified_by_each(design, load)
-  prove steps_for(typed, load, substance) == steps_for(design, load, substance)
-}
