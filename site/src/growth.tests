@@ -236,3 +236,24 @@ test "the Growth tab and the plan's entries fit a phone" {
   tab.resize(360, 740)
   expect not tab.overflows_horizontally(css("html"))
 }
+
+test "the tab answers for the longest and heaviest plan that it accepts" {
+  set_time_limit(120s)
+  tab = open_growth()
+  for (label, typed) in [
+    ("Number of fish", "1000000"),
+    ("Weight of each kg", "0.1"),
+    ("Daily feed, by body weight %", "0.32"),
+    ("Harvest weight kg", "200"),
+  ] {
+    enter(tab, label, typed)
+  }
+
+  expect harvest(tab)[0] == "Day 3,566"
+    and harvest(tab)[1].starts_with("1,000,000 fish and 200,000,000 kg")
+  enter(tab, "Thin every days", "1")
+
+  // The tanks hold 9,600 kg.
+  expect harvest(tab)[1].starts_with("48 fish and 9,600 kg") and first_failure(tab)[0] == "None"
+  expect rows(tab, "thinnings")[0] == "0 | 904,000 | 0.100 kg" and rows(tab, "thinnings").size == 25
+}

@@ -40,6 +40,8 @@ pub fn Forecast.days_where(self, test: fn(Size, Day) -> Bool) -> List<Size> {
 }
 
 pub fn forecast(design: Design) -> Forecast fails NoPlan {
+  claim succeeds == (grow(design.stock, design.plan) returns _)
+
   // A day is called safe just if it would be, were it typed under Stock.
   claim if succeeds {
     every day in result.days {

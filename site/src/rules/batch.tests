@@ -1,4 +1,6 @@
+import ./capacity { verdict }
 import ./design { FeedRow }
+import ./farms { Farm }
 import ./samples { Sample }
 
 const to_eight = Plan { harvest_weight: 8, conversion: 1.5 }
@@ -110,4 +112,12 @@ test "a thinning takes none if not even one could stay, and a later one still ta
 
 test "every sample has a plan of a few months to a year" {
   expect 30 < forecast(each(Sample.all).design()).harvest_day() <= 365
+}
+
+test "extreme figures still get a forecast, or a reason" (farm: Farm, stock: Stock, plan: Plan) {
+  design = Design { ..farm.design(), stock, plan }
+  found = forecast(design) catch _ { return }
+  for day in [found.days[0], found.days[found.harvest_day()]] {
+    expect day.is_safe == (verdict(design.with_stock(day.stock)) == :sound)
+  }
 }
