@@ -121,6 +121,29 @@ MISTAKES = [
     ("a field writes to the wrong limit", "views/forms.stet",
      "it.limits.solids = value", "it.limits.nitrate = value",
      test("parts.tests", "each label is on")),
+
+    ("a plan's gain is rounded down", "rules/growth.stet",
+     "(milligrams * feed_rate.units).ceil_div(plan.conversion.units * 100)",
+     "milligrams * feed_rate.units / (plan.conversion.units * 100)",
+     proof("grow")),
+    ("a plan uses a row at today's weight", "rules/growth.stet",
+     "row => today.weight < row.from", "row => today.weight <= row.from",
+     proof("rate_at")),
+    ("a plan ignores the room in the tanks", "rules/restocking.stet",
+     "min(room_at(design, stock.weight),", "min(room_at(design, design.stock.weight),",
+     proof("agrees_with_typing")),
+    ("a plan's largest batch leaves out harvest day", "rules/batch.stet",
+     "design.plan.losses, capacities, 0, days.size)", "design.plan.losses, capacities, 0, days.size - 1)",
+     proof("forecast")),
+    ("a plan's last thinning stops short of harvest", "rules/batch.stet",
+     "if day + interval < harvest {", "if day + interval <= harvest {",
+     proof("thins_least")),
+    ("a plan counts lost fish as thinned too", "rules/batch.stet",
+     "thinned: alive - kept", "thinned: fish - kept",
+     proof("follow")),
+    ("a plan counts harvest day's feed", "rules/batch.stet",
+     "@days[..@harvest_day()].sum", "@days.sum",
+     test("rules/batch.tests", "outgrow the hall")),
 ]
 
 

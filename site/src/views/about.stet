@@ -21,6 +21,12 @@ pub view About(on.close) {
       "looks only at the water, and not at the room in the tanks."
     </p>
     <p>
+      <strong>"The growth plan "</strong>
+      "grows today's fish by their feed, a day at a time, and judges each day as if its fish, "
+      "weight and feed rate were typed under Stock. A thinning takes the fewest fish that keep "
+      "every day within limits until the next one."
+    </p>
+    <p>
       <strong>"In the picture, "</strong>
       "water levels are to scale, but the vessels aren't. A cone's head is pressure, so it isn't "
       "drawn as height."
