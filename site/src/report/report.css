@@ -1,5 +1,5 @@
 .report { padding: 8px 16px 32px }
-.report :global([role="tablist"]) { flex-wrap: wrap }
+.report :global([role="tablist"]) { flex-wrap: wrap; row-gap: 0 }
 .tables { display: grid; grid-template-columns: minmax(0, 1fr); gap: 12px; padding-top: 14px }
 
 @media screen and (min-width: 900px) {
