@@ -1,8 +1,9 @@
-// Loops and links from before weights went to the gram, and before there were plans.
+// Loops and links from before weights went to the gram, and before there were plans or switches.
 import codec
 import json
 import test_tabs { BrowserTab, open_tab }
 import ./rules/design { Design }
+import ./rules/samples { Sample }
 import ./steps { drawn_parts, enter, headlines, open_sample }
 
 // The grow-out hall, just as that page wrote it once the line breaks are taken out.
@@ -78,4 +79,45 @@ test "an older copy of a sample is still replaced without a question" with test_
   tab = open_old(old_hall(), false)
   open_sample(tab, "Nursery")
   expect drawn_parts(tab).starts_with("Nursery tub")
+}
+
+// The caviar raceways, from a link that was copied when there were plans but no switches.
+const old_raceways_lines = [
+  `{"parts":[`,
+  `{"id":0,"model":"raceway","units":4,"level":1.10,`,
+  `"figures":{"flow":5000.0,"head":0.05,"volume":60.0,"efficiency":0,"rating":0.00,`,
+  `"aeration":0,"oxygen_target":20.0,"kilowatts":0.00,"price":11000}},`,
+  `{"id":1,"model":"drum_screen","units":2,"level":0.70,`,
+  `"figures":{"flow":250.0,"head":0.20,"volume":1.0,"efficiency":50,"rating":60.00,`,
+  `"aeration":0,"oxygen_target":20.0,"kilowatts":0.75,"price":14000}},`,
+  `{"id":2,"model":"water_exchange","units":1,"level":0.50,`,
+  `"figures":{"flow":1.5,"head":0.00,"volume":1.0,"efficiency":0,"rating":0.00,`,
+  `"aeration":0,"oxygen_target":20.0,"kilowatts":0.00,"price":1200}},`,
+  `{"id":3,"model":"low_lift_pump","units":2,"level":0.30,`,
+  `"figures":{"flow":220.0,"head":4.00,"volume":1.0,"efficiency":0,"rating":0.00,`,
+  `"aeration":0,"oxygen_target":20.0,"kilowatts":2.20,"price":5200}},`,
+  `{"id":4,"model":"moving_bed","units":2,"level":2.20,`,
+  `"figures":{"flow":150.0,"head":0.10,"volume":1.0,"efficiency":60,"rating":1.60,`,
+  `"aeration":40,"oxygen_target":20.0,"kilowatts":1.10,"price":9500}},`,
+  `{"id":5,"model":"oxygen_box","units":1,"level":1.40,`,
+  `"figures":{"flow":250.0,"head":0.60,"volume":1.0,"efficiency":55,"rating":40.00,`,
+  `"aeration":0,"oxygen_target":18.0,"kilowatts":0.00,"price":5500}}],`,
+  `"stock":{"stet_version":2,"fish":400,"weight":25.000,"feed_rate":0.60},`,
+  `"pipework":{"bore":350,"loss_factor":3.0},`,
+  `"biology":{"oxygen":350,"ammonia":35,"solids":250,"bacteria_oxygen":4.57,"saturation":9.1},`,
+  `"limits":{"oxygen":6.5,"filter_oxygen":3.0,"ammonia":1.20,"solids":15.00,"nitrate":100.00,"density":55},`,
+  `"plan":{"harvest_weight":35.000,"conversion":2.20,"losses":0.3,"thinning":90,`,
+  `"feed_table":[{"from":30.000,"rate":0.40}]}}`,
+]
+
+test "a loop or link from before there were switches has everything on" with test_tabs {
+  written = old_raceways_lines.join("")
+  design = json.decode<Design>(written)
+  expect design.parts.all(part => part.is_on) and design == Sample.broodstock.design()
+  expect headlines(open_old(written, each(false, true)))[0] == "528 fish"
+}
+
+test "a loop whose tanks are off can't be read" {
+  written = json.encode(Sample.grow_out.design())
+  expect json.try_decode<Design>(written.replace(`"is_on":true`, `"is_on":false`)) is none
 }

@@ -71,3 +71,25 @@ test "extreme figures still get an answer" (
   design.parts[part.id % design.parts.size].figures = part.figures
   expect (verdict(design) == :sound) == (stock.fish <= (capacity(design) else 0))
 }
+
+test "with one stage off, the hall holds what the rest can keep up with" {
+  // These are the screen, the drain, the moving beds and the cone.
+  (at, fish, expected) = each(
+    (1, 43, Verdict.over_limit),
+    (2, 0, Verdict.unsettled),
+    (3, 24, Verdict.over_limit),
+    (5, 176, Verdict.unsettled),
+  )
+  var design = Sample.grow_out.design()
+  design.parts[at].is_on = false
+  expect (capacity(design) else 0) == fish and verdict(design) == expected
+}
+
+test "a filter that's off isn't held to the limit on filter oxygen, but another that's on is" {
+  var design = Sample.grow_out.design()
+  design.limits.filter_oxygen = 30
+  design.parts[3].is_on = false
+  expect capacity(design) == 24
+  design.parts[1] = Part(1, :moving_bed, 1.0)
+  expect capacity(design) is none
+}

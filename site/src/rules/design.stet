@@ -88,12 +88,14 @@ pub data Limits is Json {
   density: Density = 80,
 }
 
-// The parts in the order that water meets them. The tanks come first, and only there.
+// The parts in the order that water meets them. The tanks come first, and only there. They can't be
+// switched off.
 pub type Loop = List<Part> where is_loop(it)
 
 fn is_loop(parts: [Part]) -> Bool {
   1 <= parts.size <= max_parts
     and parts[0].model.kind == :tanks
+    and parts[0].is_on
     and parts[1..].all(part => part.model.kind != :tanks)
     and parts.all(part => parts.count(other => other.id == part.id) == 1)
 }
@@ -148,16 +150,18 @@ pub fn Design.positions_of(self, kind: Kind) -> List<Size> {
 }
 
 pub fn intake_of(part: Part) -> Intake {
+  is_exchange = part.model.kind == :exchange
+  if not part.is_on { return Intake { rated_flow: 0, is_exchange } }
   if part.model.kind is :tanks | :pump { return Intake { rated_flow: max_flow } }
-  Intake {
-    rated_flow: part.units * part.figures.flow.units,
-    is_exchange: part.model.kind == :exchange,
-  }
+  Intake { rated_flow: part.units * part.figures.flow.units, is_exchange }
 }
 
-// Tanks and pumps take the whole flow, and other parts no more than was entered for their units.
+// A part that's off takes nothing. Otherwise tanks and pumps take the whole flow, and other parts
+// no more than was entered for their units.
 pub spec fn taken_by(part: Part, flow: Flow) -> Int {
-  if part.model.kind is :tanks | :pump {
+  if not part.is_on {
+    0
+  } else if part.model.kind is :tanks | :pump {
     flow
   } else {
     min(flow, part.units * part.figures.flow.units)

@@ -62,6 +62,19 @@ pub fn awkward_farm(seed: Int) -> Design {
   }
 }
 
+// An awkward farm that runs with some of its stages switched off.
+pub fn switched_farm(seed: Int) -> Design {
+  var rng = random.new(seed)
+  loop {
+    var design = draw_design(edit rng)
+    for _ in 0..rng.between(1, 2) {
+      design.parts[rng.between(1, design.parts.size - 1)].is_on = false
+    }
+
+    if leveled(design) is some(running) { return running }
+  }
+}
+
 // An awkward farm whose levels were set by hand, so that it owes nothing to the page's leveling.
 // Its falls are uneven, its tanks are at any height, and its pumps may be very weak or very strong.
 pub fn hand_leveled_farm(seed: Int) -> Design {

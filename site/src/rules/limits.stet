@@ -30,7 +30,8 @@ pub fn Limit.bound(self, design: Design) -> Int {
 pub fn Limit.applies_at(self, design: Design, at: Size) -> Bool {
   require at < design.parts.size
 
-  if self == :filter_oxygen { design.parts[at].model.kind == :biofilter } else { at == 0 }
+  part = design.parts[at]
+  if self == :filter_oxygen { part.model.kind == :biofilter and part.is_on } else { at == 0 }
 }
 
 pub fn Limit.allows(self, design: Design, reading: Reading) -> Bool {
@@ -85,6 +86,7 @@ pub spec fn is_safe(design: Design, fish: FishCount) -> Bool {
     and held_in(design, load, 0, :nitrate) <= limits.nitrate.units * 10_000
     and every at, part in design.parts {
       part.model.kind != :biofilter
+        or not part.is_on
         or held_in(design, load, at, :oxygen) >= limits.filter_oxygen.units * 100_000
     }
 }

@@ -72,6 +72,8 @@ pub data Part is Json {
   units: Units,
   level: WaterLevel,
   figures: Figures,
+  // A stage that's off stays where it is, and all of the water takes its bypass.
+  is_on: Bool = true,
 }
 
 pub fn Part.new(id: u8, model: Model, level: WaterLevel, units: Units = 1) -> Part {

@@ -4,12 +4,13 @@ import random
 import ./batch { forecast }
 import ./capacity { capacity, verdict }
 import ./design { Design, FeedRow, Plan, Stock, max_fish }
-import ./farms { awkward_farm }
+import ./farms { awkward_farm, switched_farm }
 import ./parts { Hundredths, Tenths, Thousandths }
 
 // A farm that's stocked near its capacity, with a plan of up to a few months.
-fn planned_farm(seed: Int) -> Design {
-  var rng = random.new(seed), design = awkward_farm(seed)
+fn planned_farm(seed: Int, is_switched: Bool = false) -> Design {
+  var rng = random.new(seed)
+  var design = if is_switched { switched_farm(seed) } else { awkward_farm(seed) }
   grams = rng.between(1, rng.choice([10, 1000, 60_000]) else panic("there are three choices"))
   design.limits.density = rng.between(1, 120)
   design.stock.weight = Thousandths.units(grams)
@@ -75,7 +76,7 @@ fn stays_sound(design: Design, fish: Int, first: Int, last: Int) -> Bool {
 }
 
 test "each day has the plain model's fish, and the verdict that it would get if typed" (seed: u32) {
-  design = planned_farm(seed)
+  design = planned_farm(seed, is_switched: each(false, true))
   (found, plain) = (forecast(design), one_fish(design))
   expect found.days.size == plain.size
 

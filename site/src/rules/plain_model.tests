@@ -2,7 +2,7 @@
 // to the water. It shares no code with the rules, so keep it apart from them.
 import ./capacity { load_on }
 import ./design { Design }
-import ./farms { awkward_farm }
+import ./farms { awkward_farm, switched_farm }
 import ./parts { Hundredths, Part, Tenths }
 import ./samples { Sample }
 import ./treatment { Reading }
@@ -68,6 +68,7 @@ fn treated(design: Design, part: Part, daily: F64, take water: Water) -> Water {
 
 // The water in a part, and the water that goes on once its bypass has mixed back in.
 fn stage(design: Design, part: Part, before: Water) -> (Water, Water) {
+  if not part.is_on { return (before, before) }
   flow = F64(design.profile().pumped_flow) / 10.0
   rated = F64(part.units) * tenths(part.figures.flow)
   through = if part.model.kind is :tanks | :pump { flow } else { min(rated, flow) }
@@ -88,7 +89,7 @@ fn all_readings(design: Design) -> List<List<Reading>>? {
 fn gap(a: Water, b: Water) -> F64 { Substance.all.sum(it => (a.amount(it) - b.amount(it)).abs()) }
 
 test "each part does to the settled water what the plain model says" (seed: u32) {
-  design = awkward_farm(seed)
+  design = each(awkward_farm(seed), switched_farm(seed))
   found = all_readings(design) else return
   for at, part in design.parts {
     (inside, after) = stage(design, part, Water.of(it => F64(found[Int(it)][at].before) / 1e6))

@@ -24,7 +24,7 @@ pub data Effect {
 }
 
 // Of the loop's `flow`, only `through` gets the effect. The rest takes the bypass.
-pub data Step { effect: Effect, through: Flow, flow: Flow } where 1 <= through <= flow
+pub data Step { effect: Effect, through: Flow, flow: Flow } where through <= flow and flow >= 1
 
 // The water that reaches a stage, that comes out of it, and that goes on once the bypass has
 // merged.

@@ -51,6 +51,7 @@ fn step_of(
   nitrified: Concentration,
 ) -> Step {
   through = intake_of(part).share_of(load.flow)
+  if not part.is_on { return Step { effect: Effect {}, through, flow: load.flow } }
   saturation = from_tenths(biology.saturation)
   cleaning = Effect { pull: part.figures.efficiency, most: rated_change(part, through) }
 

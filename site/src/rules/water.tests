@@ -1,4 +1,4 @@
-import ./farms { Farm }
+import ./farms { Farm, switched_farm }
 import ./samples { Sample }
 
 // With 100 m³/h, each 2.4 kg a day is 1 mg/L. So 48 kg of feed adds 0.7 mg/L of ammonia and 5 of
@@ -77,4 +77,19 @@ test "all the nitrogen that the fish give off leaves by the drain" (farm: Farm) 
   drained_grams = F64(ammonia[at].before + nitrate[at].before) / 1e6 * F64(farm.exchange.units * 36)
   excreted_grams = F64(own_load.feed) * 0.035
   expect (drained_grams - excreted_grams).abs() < 0.1
+}
+
+test "the water settles as it would if the stages that are off weren't there" (seed: u32) {
+  design = switched_farm(seed)
+  without = Design { ..design, parts: design.parts.filter(part => part.is_on) }
+  for substance in Substance.all {
+    var found = settled(design, load, substance)
+    if edit found is some(readings) {
+      for at in reverse 0..design.parts.size {
+        if not design.parts[at].is_on { _ = readings.remove(at) }
+      }
+    }
+
+    expect found == settled(without, load, substance)
+  }
 }
