@@ -149,6 +149,10 @@ pub fn Design.positions_of(self, kind: Kind) -> List<Size> {
   found
 }
 
+pub fn Design.switched_on(self, kind: Kind) -> List<Size> {
+  @positions_of(kind).filter(at => @parts[at].is_on)
+}
+
 pub fn intake_of(part: Part) -> Intake {
   is_exchange = part.model.kind == :exchange
   if not part.is_on { return Intake { rated_flow: 0, is_exchange } }
@@ -184,24 +188,27 @@ pub fn Design.pipes(self, flow: Flow) -> List<Pipe> {
 
 pub fn station_of(part: Part) -> Station {
   claim result.level == part.level.units
-  claim (result.pump is not none) == (part.model.kind == :pump)
+  claim (result.pump is not none) == (part.model.kind == :pump and part.is_on)
   claim match result.pump {
     some(pump) => result.head == 0
       and pump.shutoff == part.figures.head.units
       and pump.free_flow == part.units * part.figures.flow.units
-    none => result.head == part.figures.head.units
+    none => result.head == if part.model.kind == :pump { 0 } else { part.figures.head.units }
   }
 
   (level, head) = (part.level.units, part.figures.head.units)
   if part.model.kind != :pump { return Station { level, head } }
+
+  // A pump's "head" is its highest lift, so one that's off is only a level for the water to pass.
+  if not part.is_on { return Station { level } }
   Station { level, pump: Pump { free_flow: part.units * part.figures.flow.units, shutoff: head } }
 }
 
 pub fn Design.profile(self) -> Profile {
-  // In a loop that runs, every part but a pump stands higher than the one that it feeds.
+  // In a loop that runs, every part but a pump that's on stands higher than the one that it feeds.
   claim if result.circulates() {
     every at, part in @parts {
-      part.model.kind == :pump or @parts[(at + 1) % @parts.size].level < part.level
+      (part.model.kind == :pump and part.is_on) or @parts[(at + 1) % @parts.size].level < part.level
     }
   }
 

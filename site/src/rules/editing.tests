@@ -1,4 +1,5 @@
-import ./farms { Farm, awkward_farm, hand_leveled_farm }
+import ./farms { Farm, awkward_farm, hand_leveled_farm, switched_farm }
+import ./fitting { fitted }
 import ./leveling { level_at }
 import ./parts { WaterLevel }
 import ./samples { Sample }
@@ -59,6 +60,41 @@ test "a loop that once ran can be leveled again, wherever its parts have been mo
   for at in 1..moved.parts.size { mended.parts[at].level = moved.parts[at].level }
 
   expect mended == moved
+}
+
+test "pumps that are off lift nothing, so a loop with no others stops" {
+  var design = Sample.grow_out.design()
+  design.parts[4].is_on = false
+
+  // The cone's inlet is 2 + 5 + 0.1 m above the pumps.
+  expect design.profile().pumped_flow == 0 and design.profile().legs[4] == :uphill(710)
+  expect leveled(design) is none
+}
+
+test "water falls past pumps that are off, and they don't hold back the others" {
+  var design = Sample.grow_out.design()
+  design.parts.insert(4, Part(9, :low_lift_pump, 0.1))
+  design.parts[4].figures.flow = 50
+  expect design.profile().pumped_flow < 510
+  design.parts[4].is_on = false
+
+  // It's 20 cm under the moving beds and 20 cm over the next pumps, and friction takes 16.
+  expect design.profile().pumped_flow == 1773
+  expect design.profile().legs[3..5] == [:falls(4), :falls(4)]
+  design.parts[4].level = 0
+  expect design.profile().legs[4] == :backs_up(6)
+}
+
+test "pumps that are off are leveled like any part that needs no head" (seed: u32) {
+  design = switched_farm(seed)
+  var passive = copy design
+  for at in design.positions_of(:pump).filter(it => not design.parts[it].is_on) {
+    passive.parts[at] = Part(design.parts[at].id, :water_exchange, design.parts[at].level)
+  }
+
+  expect design.profile() == passive.profile()
+  expect levels(leveled(design)) == levels(leveled(passive))
+  expect levels(fitted(design)) == levels(fitted(passive))
 }
 
 test "any part can be added to the grow-out hall, and it still runs" {

@@ -25,7 +25,7 @@ pub fn fitted(design: Design) -> Design? {
 
   // The pipes back up unless some pump is held to this flow, by having to lift all that it can.
   // The weakest needs the least height for that.
-  for brake in design.positions_of(:pump).sorted_by(at => room.rises[at]) {
+  for brake in design.switched_on(:pump).sorted_by(at => room.rises[at]) {
     attempt = placed(copy design, room, brake)
     if attempt.profile().circulates() { return attempt }
   }
@@ -59,7 +59,7 @@ fn placed(take design: Design, room: Room, brake: Size) -> Design {
   for at in 1..count {
     before = design.parts[at - 1]
     var level = before.level.units + room.rises[at - 1]
-    if before.model.kind == :pump and at - 1 != brake { level = min(level, before.level.units) }
+    if before.is_pumping() and at - 1 != brake { level = min(level, before.level.units) }
     if at == brake {
       highest_next = if at + 1 == count { design.parts[0].level.units } else { max_height }
       level = min(level, highest_next - room.rises[at])

@@ -40,14 +40,14 @@ fn evenly_leveled(design: Design, step: Int) -> Design? {
 // Gives each gravity pipe this fall, working away from the tanks in both directions.
 fn stepped_down(take design: Design, fall: Int) -> Design? {
   count = design.parts.size
-  first_pump = try design.parts.find_where(part => part.model.kind == :pump)
+  first_pump = try design.parts.find_where(part => part.is_pumping())
   for at in 1..=first_pump {
     level = design.parts[at - 1].level.units - fall - station_of(design.parts[at]).head
     design.parts[at].level = try level_at(level)
   }
 
   for at in reverse first_pump + 1..count {
-    if design.parts[at].model.kind == :pump { continue }
+    if design.parts[at].is_pumping() { continue }
     next = station_of(design.parts[(at + 1) % count])
     design.parts[at].level = try level_at(next.level + next.head + fall)
   }

@@ -80,6 +80,8 @@ pub fn Part.new(id: u8, model: Model, level: WaterLevel, units: Units = 1) -> Pa
   Part { id, model, units, level, figures: sample_figures(model) }
 }
 
+pub fn Part.is_pumping(self) -> Bool { @model.kind == :pump and @is_on }
+
 pub table sample_figures(model: Model) -> Figures {
   :round_tank      => Figures { volume: 30, head: 0.1, price: 6500 }
   :raceway         => Figures { volume: 60, head: 0.05, price: 11_000 }
