@@ -37,7 +37,7 @@ MISTAKES = [
      "backs up. It needs {meters(short)}", "backs up. It needs {meters(short + 1)}",
      test("report.tests", "the levels table")),
     ("the stronger pump is blamed", "rules/bottleneck.stet",
-     "design.positions_of(:pump).min_by", "design.positions_of(:pump).max_by",
+     "design.switched_on(:pump).min_by", "design.switched_on(:pump).max_by",
      test("rules/bottleneck.tests", "of two pumps")),
 
     ("oxygen never runs out", "rules/water.stet",

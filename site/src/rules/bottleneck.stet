@@ -11,6 +11,7 @@ import ./water { Load, Substance, steps_for }
 
 // Each number is a part's position in the loop.
 pub type Cause =
+  | off(at: Size)
   | missing(Kind)
   | flat_out(at: Size)
   | bypassed(at: Size)
@@ -23,7 +24,7 @@ pub type Cause =
 pub fn Cause.part(self) -> Size? {
   match self {
     :missing(_) | :all_pumps | :narrow_pipes => none
-    :flat_out(at) | :bypassed(at) | :starved(at) | :too_slow(at) | :ineffective(at) => at
+    :off(at) | :flat_out(at) | :bypassed(at) | :starved(at) | :too_slow(at) | :ineffective(at) => at
   }
 }
 
@@ -97,9 +98,21 @@ pub table treated_by(substance: Substance) -> Kind {
   :nitrate => :exchange
 }
 
+// The first stage that's off, and would treat this substance. In a loop with no oxygen equipment,
+// it's the filters' own air that treats oxygen.
+pub fn first_off(design: Design, substance: Substance) -> Size? {
+  is_on_air = substance == :oxygen and design.parts.all(part => part.model.kind != :oxygen)
+  design.parts.find_where(part => {
+    aerates = part.model.kind == :biofilter and part.figures.aeration > 0
+    not part.is_on and (part.model.kind == treated_by(substance) or (is_on_air and aerates))
+  })
+}
+
 // Why a limit breaks at this load. A part can look busy when more of it wouldn't help, so each
 // suspect is tried before it's blamed.
 fn cause_of(design: Design, load: Load, limit: Limit) -> Cause {
+  if first_off(design, limit.substance) is some(at) { return :off(at) }
+
   steps = steps_for(design, load, limit.substance)
   readings = settle(steps) else steps.map(step => step.pass(ceiling))
   kind = treated_by(limit.substance)
@@ -123,7 +136,7 @@ fn cause_of(design: Design, load: Load, limit: Limit) -> Cause {
   }
 
   if limit == :filter_oxygen
-      and design.positions_of(:biofilter).min_by(at => readings[at].inside) is some(filter) {
+      and design.switched_on(:biofilter).min_by(at => readings[at].inside) is some(filter) {
     return :starved(filter)
   }
 
@@ -134,12 +147,12 @@ fn cause_of(design: Design, load: Load, limit: Limit) -> Cause {
 fn is_borne_out(take design: Design, cause: Cause, limit: Limit, feed: Feed) -> Bool {
   match cause {
     :flat_out(at) | :bypassed(at) | :too_slow(at) => enlarge(edit design, at)
-    :all_pumps => for at in design.positions_of(:pump) { enlarge(edit design, at) }
+    :all_pumps => for at in design.switched_on(:pump) { enlarge(edit design, at) }
     :narrow_pipes => {
       design.pipework.bore = min(design.pipework.bore * 2, max_bore)
       level_if_stopped(edit design)
     }
-    :missing(_) | :starved(_) | :ineffective(_) => return false
+    :off(_) | :missing(_) | :starved(_) | :ineffective(_) => return false
   }
 
   profile = design.profile()
@@ -148,6 +161,6 @@ fn is_borne_out(take design: Design, cause: Cause, limit: Limit, feed: Feed) -> 
 
 fn weakest_pump(design: Design) -> Size {
   stations = design.parts.map(station_of)
-  design.positions_of(:pump).min_by(at => reach(stations, at, design.pipework) else 0)
-    else panic("a loop that runs has a pump")
+  design.switched_on(:pump).min_by(at => reach(stations, at, design.pipework) else 0)
+    else panic("a loop that runs has a pump that's on")
 }

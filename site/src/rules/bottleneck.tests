@@ -1,7 +1,7 @@
 import ./capacity { capacity }
 import ./design { Biology, Limits }
 import ./editing { set_units }
-import ./farms { Farm, awkward_farm }
+import ./farms { Farm, awkward_farm, switched_farm }
 import ./fitting { fitted }
 import ./hydraulics { Pipework }
 import ./leveling { leveled }
@@ -39,6 +39,52 @@ expect blame_after(it => it.parts[5].figures.efficiency = 0) == (Limit.oxygen, C
 
 // No number of cones that aim for 26 mg/L would reach 30.
 expect blame_after(it => it.limits.oxygen = 30) == (Limit.oxygen, Cause.ineffective(5))
+
+expect blame_after(it => it.parts[1].is_on = false) == (Limit.solids, Cause.off(1))
+expect blame_after(it => it.parts[2].is_on = false) == (Limit.nitrate, Cause.off(2))
+expect blame_after(it => it.parts[3].is_on = false) == (Limit.ammonia, Cause.off(3))
+expect blame_after(it => it.parts[5].is_on = false) == (Limit.oxygen, Cause.off(5))
+
+test "the first stage that's off is blamed, but only for a substance that it would treat" {
+  var design = Sample.grow_out.design()
+  for id in [u8(8), 9] {
+    design.parts.insert(2, Part { ..Part(id, :bow_screen, 0), is_on: false })
+  }
+
+  design = leveled(design) else panic("the hall can be leveled")
+  expect bottleneck_of(design).cause == :bypassed(7)
+  design.limits.solids = 5
+  expect bottleneck_of(design).cause == :off(2)
+}
+
+test "a filter that's off is blamed for oxygen just if it aerates, with no oxygen equipment" {
+  var nursery = Sample.nursery.design()
+  nursery.parts[4].is_on = false
+  expect bottleneck_of(nursery).limit == :oxygen and bottleneck_of(nursery).cause == :off(4)
+  nursery.parts[4].figures.aeration = 0
+  expect bottleneck_of(nursery).cause == :missing(:oxygen)
+
+  var hall = Sample.grow_out.design()
+  for at in [3, 5] { hall.parts[at].is_on = false }
+
+  expect bottleneck_of(hall).cause == :off(5)
+}
+
+test "a filter that's off isn't starved, and pumps that are off aren't too slow" {
+  var design = Sample.grow_out.design()
+  design.parts.insert(4, Part { ..Part(9, :low_lift_pump, 0.1), is_on: false })
+  design.limits.ammonia = 0.3
+  expect bottleneck_of(design).cause == :too_slow(5)
+
+  // The basin strips out some of the cone's oxygen, so there's less at the fixed bed than before
+  // it.
+  design = Sample.grow_out.design()
+  design.parts.insert(4, Part { ..Part(9, :fixed_bed, 0), is_on: false })
+  design.parts.insert(4, Part(8, :air_basin, 0))
+  design.limits.filter_oxygen = 30
+  design = leveled(design) else panic("the hall can be leveled")
+  expect bottleneck_of(design).cause == :starved(3)
+}
 
 test "a stage that can't take another unit is still blamed" {
   var design = Sample.grow_out.design()
@@ -141,15 +187,27 @@ fn cap_of(design: Design, limit: Limit) -> Feed {
 
 test "what the page says of the blame is so, on an awkward farm" (seed: u32) {
   set_time_limit(120s)
-  var design = awkward_farm(seed)
+  check_blame(awkward_farm(seed))
+}
 
+test "what the page says of the blame is so, with stages switched off" (seed: u32) {
+  set_time_limit(120s)
+  check_blame(switched_farm(seed))
+}
+
+fn check_blame(take design: Design) {
   // Otherwise the limit on filter oxygen seldom goes first.
   (drawn, tanks) = (design.limits.filter_oxygen, design.limits.oxygen)
   design.limits.filter_oxygen = each(drawn, tanks, tanks * 2)
   Bottleneck { feed, limit, cause } = bottleneck_of(design)
   pumps = design.positions_of(:pump)
   treating = design.positions_of(treated_by(limit.substance))
+  expect cause is :off(_) or treating.all(at => design.parts[at].is_on)
+  if cause.part() is some(at) { expect design.parts[at].is_on == (cause is not :off(_)) }
   match cause {
+    :off(at) if treating.is_empty() =>
+      expect limit.substance == :oxygen and design.parts[at].figures.aeration > 0
+    :off(at) => expect treating.first_where(it => not design.parts[it].is_on) == at
     :flat_out(at) | :bypassed(at) =>
       expect treating.has(at) and cap_with_more(design, [at], limit) > feed
     :too_slow(at) => expect pumps.has(at) and cap_with_more(design, [at], limit) > feed

@@ -1,4 +1,4 @@
-// Tries one more unit of each part, to see which would let the loop hold more fish.
+// Tries one more unit of each part that's on, to see which would let the loop hold more fish.
 import ./capacity { capacity }
 import ./design { Design }
 import ./editing { set_units }
@@ -11,6 +11,7 @@ pub fn upgrades(design: Design) -> List<Upgrade> {
   now = capacity(design) else 0
   var found = List<Upgrade>()
   for at, part in design.parts {
+    if not part.is_on { continue }
     units = Units.of(part.units + 1) else continue
     var larger = copy design
     set_units(edit larger, at, units)

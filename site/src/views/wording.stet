@@ -1,5 +1,5 @@
 // Puts what the rules found into sentences.
-import ../rules/bottleneck { Cause, treated_by }
+import ../rules/bottleneck { Cause, first_off, treated_by }
 import ../rules/capacity { load_on }
 import ../rules/design { Design }
 import ../rules/growth { NoPlan, last_day }
@@ -51,6 +51,10 @@ fn why_unsettled(design: Design, substance: Substance) -> Text {
     else => "{substance.title} keeps building up"
   }
 
+  if first_off(design, substance) is some(at) {
+    return "{symptom}: the {design.parts[at].model.title.lower_ascii()} is off."
+  }
+
   is_fitted = design.parts.any(part => part.model.kind == kind)
   if is_fitted {
     "{symptom}: the {noun(kind)} can't keep up."
@@ -64,9 +68,15 @@ fn flow_problems(design: Design) -> List<Text> {
     return ["There's no pump, and water can't fall all the way round a loop."]
   }
 
+  if not design.parts.any(part => part.is_pumping()) {
+    return ["Every pump is off, and water can't fall all the way round a loop."]
+  }
+
   var found = List<Text>()
   for at, leg in design.profile().legs {
-    from = design.parts[at].model.title.lower_ascii()
+    part = design.parts[at]
+    is_idle_pump = part.model.kind == :pump and not part.is_on
+    from = "{part.model.title.lower_ascii()}{if is_idle_pump { ", which is off," } else { "" }}"
     to = design.parts[(at + 1) % design.parts.size].model.title.lower_ascii()
     found.push(match leg {
       :uphill(short) =>
@@ -107,12 +117,13 @@ pub fn culprit(design: Design, cause: Cause) -> Text {
     :missing(kind) => "No {noun(kind)}"
     :all_pumps => "All the pumps"
     :narrow_pipes => "The pipes"
-    :flat_out(at) | :bypassed(at) | :starved(at) | :too_slow(at) | :ineffective(at) =>
+    :off(at) | :flat_out(at) | :bypassed(at) | :starved(at) | :too_slow(at) | :ineffective(at) =>
       design.parts[at].model.title
   }
 }
 
 pub table reason(cause: Cause) -> Str {
+  :off(_)         => "This part is off."
   :missing(_)     => "Add that part to feed more."
   :flat_out(_)    => "This part reaches its daily rating."
   :bypassed(_)    => "Too little of the flow goes through this part."
