@@ -1,18 +1,11 @@
 import json
-import test_tabs { BrowserTab, css, open_tab }
+import test_tabs { css, open_tab }
 import ./rules/design { Limits }
 import ./rules/parts { Part }
 import ./rules/samples { Sample }
-import ./steps { enter, headlines }
+import ./steps { enter, headlines, rows }
 
 with test_tabs
-
-fn rows(tab: BrowserTab) -> List<Text> {
-  List.filled_by(
-    tab.count(css("tbody tr")),
-    at => tab.texts(css("tbody tr:nth-child({at + 1}) > *")).join(" | "),
-  )
-}
 
 // The counts of fish came from running the same loop lap by lap, in floating point.
 test "the headroom table has each limit, and the fish that it allows" {

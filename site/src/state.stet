@@ -7,7 +7,7 @@ import ./rules/batch { Forecast, forecast }
 import ./rules/bottleneck { bottleneck }
 import ./rules/capacity { capacity, load_on, verdict }
 import ./rules/design { Design, Plan }
-import ./rules/editing { add_part, releveled, set_units, swap_model }
+import ./rules/editing { add_part, releveled, set_units, swap_model, switch_stage }
 import ./rules/growth { NoPlan }
 import ./rules/parts { Model, Part, Units, WaterLevel, sample_figures }
 import ./rules/samples { Sample }
@@ -131,6 +131,11 @@ pub fn add_units(id: u8, count: Int) {
   change_and_level(it => set_units(edit it, at, units))
 }
 
+pub fn switch(id: u8, is_on: Bool) {
+  at = position_of(id) else return
+  change(it => switch_stage(edit it, at, is_on))
+}
+
 pub fn remove(id: u8) { change(it => it.parts.retain(part => part.id != id)) }
 
 // Makes a change that may move other parts up or down, and says so if it did.
@@ -143,6 +148,12 @@ fn change_and_level(make_change: fn(edit Design)) {
 }
 
 pub fn set_levels() {
+  pumps = @saved.value.parts.filter(part => part.model.kind == :pump)
+  if not pumps.is_empty() and pumps.all(pump => not pump.is_on) {
+    notices.show("No levels can work until a pump is switched on.", kind: :warning)
+    return
+  }
+
   match releveled(@saved.value) {
     none => notices.show(
       "No levels were found that work. Try a stronger pump or wider pipes.",

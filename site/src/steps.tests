@@ -16,6 +16,14 @@ pub fn drawn_parts(tab: BrowserTab) -> Text { tab.texts(css(".stage .name")).joi
 
 pub fn drawn_levels(tab: BrowserTab) -> List<Text> { tab.texts(css(".stage .level")) }
 
+// Each row of the table that's showing.
+pub fn rows(tab: BrowserTab) -> List<Text> {
+  List.filled_by(
+    tab.count(css("tbody tr")),
+    at => tab.texts(css("tbody tr:nth-child({at + 1}) > *")).join(" | "),
+  )
+}
+
 pub fn add_part(tab: BrowserTab, title: Str) {
   tab.click("Add a part")
   tab.click(role(:menuitem, title))

@@ -44,7 +44,8 @@ fn worst_reading(design: Design, limit: Limit) -> Text {
     if limit.applies_at(design, at) { watched.push(reading.inside) }
   }
 
-  worst = watched.min() else return "No filter"
+  has_filter = not design.positions_of(:biofilter).is_empty()
+  worst = watched.min() else return if has_filter { "Filter off" } else { "No filter" }
   "{milligrams(worst, limit.substance, limit: limit.bound(design))} mg/L"
 }
 

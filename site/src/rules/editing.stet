@@ -52,6 +52,13 @@ pub fn set_units(edit design: Design, at: Size, units: Units) {
   keep_flowing(edit design, before)
 }
 
+// This moves no levels, even if the loop then stops, so that switching back restores it.
+pub fn switch_stage(edit design: Design, at: Size, is_on: Bool) {
+  require 0 < at < design.parts.size
+
+  design.parts[at].is_on = is_on
+}
+
 // Gives a stage one more unit. If it's full, its units grow by that much between them.
 pub fn enlarge(edit design: Design, at: Size) {
   require at < design.parts.size

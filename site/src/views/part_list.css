@@ -20,5 +20,6 @@
 .part { display: flex; flex: 1; align-items: center }
 .pick { flex: 1; min-height: 32px; text-align: start; background: none }
 .pick[aria-pressed="true"] { color: var(--primary-text); font-weight: 700 }
+.part input { flex: none; margin: 0 10px }
 .units { width: 22px; text-align: center; font-variant-numeric: tabular-nums }
 .kind { display: block; padding: 6px 8px 0; font-size: 11px; font-weight: 700 }

@@ -1,4 +1,4 @@
-// The parts of the loop in order, to choose from, add to and rearrange.
+// The parts of the loop in order, to choose from, add to, switch and rearrange.
 import icons { Icon }
 import extra/sortable { Sortable }
 import widgets/menus
@@ -32,11 +32,22 @@ view PartRow(part: Part) {
   <div class="part">
     <button
       class="plain pick"
+      class.muted={not part.is_on}
       aria-pressed={part.id == state.selected.id}
       on.click={state.select(part.id)}
     >
       {title}
     </button>
+    if part.model.kind != :tanks {
+      <input
+        type="checkbox"
+        role="switch"
+        aria-label="{title} on"
+        data-tip="Switch on or off"
+        checked={part.is_on}
+        on.change={state.switch(part.id, checked)}
+      />
+    }
     <UnitButton part={part} step={-1} label="One fewer {title.lower_ascii()}"/>
     <span class="units">{part.units}</span>
     <UnitButton part={part} step={1} label="One more {title.lower_ascii()}"/>
