@@ -124,3 +124,31 @@ test "a switch is saved and shared, and the tanks have none" {
   expect not tab.is_checked("Oxygen box on")
   expect headlines(tab)[0] == "98 fish" and headlines(tab)[3] == "301.6 m³/h"
 }
+
+test "the picture grays a stage that's off, says so, and tags it if it caps feeding" {
+  tab = open_with_off("Drum screen")
+  tab.click("Oxygen cone on")
+  expect tab.texts(css(".stage:has(.vessel.off.still) .name")) == ["Drum screen", "Oxygen cone"]
+  expect tab.texts(css(".stage:has(.off) .off-tag")) == ["Off", "Off"]
+  expect tab.texts(css(".stage:has(.cap-tag) .name")) == ["Drum screen"]
+  tab.click("Drum screen on")
+  expect tab.texts(css(".stage:has(.off-tag) .name")) == ["Oxygen cone"]
+  expect tab.texts(css(".stage:has(.cap-tag) .name")) == ["Oxygen cone"]
+}
+
+test "the equipment list and its download mark a stage that's off, with its price but no power" {
+  tab = open_with_off("Drum screen")
+  tab.click("Equipment")
+  expect rows(tab)[1]
+    == "Drum screen (off) | 1 | 250.0 m³/h, 60.00 kg of solids a day | 0.00 kW | €14,000"
+  expect tab.texts(css("#totals")) == ["In all, €71,200 and 8.20 kW."]
+  tab.click("One more drum screen")
+  expect tab.texts(css("#totals")) == ["In all, €85,200 and 8.20 kW."]
+  tab.click("Download as CSV")
+  expect tab.downloads()[0].text().lines()[2]
+    == `Drum screen (off),2,"250.0 m³/h, 60.00 kg of solids a day",0.00,28000`
+
+  tab.click("Undo")
+  tab.click("Drum screen on")
+  expect tab.texts(css("#totals")) == ["In all, €71,200 and 8.95 kW."]
+}

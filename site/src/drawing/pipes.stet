@@ -13,10 +13,10 @@ pub view Pipes(parts: [Part], frames: [Frame], legs: [Leg], is_running: Bool) {
 data Ends { x1: Int, y1: Int, x2: Int, y2: Int }
 
 // A pipe joins two walls, except that it reaches the middle of a cone, and starts from that of a
-// pump.
+// pump that's on.
 fn ends_of(parts: [Part], frames: [Frame], at: Size) -> Ends {
   (from, to) = (frames[at], frames[at + 1])
-  starts_inside = parts[at].model.kind == :pump or parts[at].model == :oxygen_cone
+  starts_inside = parts[at].is_pumping() or parts[at].model == :oxygen_cone
   ends_inside = parts.get(at + 1)?.model == :oxygen_cone
   Ends {
     x1: if starts_inside { from.middle() } else { from.right() },

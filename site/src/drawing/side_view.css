@@ -21,7 +21,15 @@
 .stage.selected .column { opacity: 0.09 }
 .selected .name { fill: var(--primary-text) }
 .cap-tag rect { fill: var(--capping) }
-.cap-tag text { fill: var(--card); font-size: 11px; font-weight: 700; text-anchor: middle }
+.off-tag rect { fill: var(--foreground) }
+
+.cap-tag text, .off-tag text {
+  fill: var(--card);
+  font-size: 11px;
+  font-weight: 700;
+  text-anchor: middle;
+}
+
 .again { opacity: 0.45 }
 
 .key {

@@ -124,6 +124,7 @@ pub view SideView(on.pick) {
             fish={fish_to_draw()}
             is_running={@is_running}
           />
+          if not part.is_on { <OffTag frame={@frames[at]}/> }
           <Caption part={part} x={@frames[at].middle()}/>
           if state.feed_limit is some(cap) and cap.feed < max_feed and cap.cause.part() == at {
             <CapTag x={@frames[at].middle()}/>
@@ -202,6 +203,13 @@ view Caption(part: Part, x: Int) {
   <text class="note level" x={x} y={scene_height + 34}>
     "{part.units} at {meters(part.level.units)}"
   </text>
+}
+
+view OffTag(frame: Frame) {
+  <g class="off-tag" transform="translate({frame.middle()} {frame.surface + 12})">
+    <rect x="-18" y="-9" width="36" height="18" rx="9"/>
+    <text y="4">"Off"</text>
+  </g>
 }
 
 view CapTag(x: Int) {

@@ -31,6 +31,8 @@
 .sturgeon { fill: #1b3441 }
 .carrier { fill: none; stroke: #fff; stroke-width: 1.8 }
 .bubble { fill: #fff }
+.off { filter: grayscale(1); opacity: 0.5 }
+.off .riser { display: none }
 .still .spray { display: none }
 .still :not(.sturgeon) { animation-play-state: paused }
 

@@ -8,7 +8,8 @@ pub view Vessel(part: Part, frame: Frame, murk: Int, fish: Int, is_running: Bool
 
   <g
     class="vessel"
-    class.still={not is_running}
+    class.still={not (is_running and part.is_on)}
+    class.off={not part.is_on}
     transform="translate({frame.left} {frame.surface})"
   >
     if part.model == :oxygen_cone {

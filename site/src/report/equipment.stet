@@ -14,10 +14,14 @@ pub Line is fields.Fields
 fn line_for(part: Part) -> Line {
   Line {
     id: part.id,
-    item: part.model.title,
+    item: if part.is_on { part.model.title } else { "{part.model.title} (off)" },
     units: part.units,
     size: size_of(part),
-    kilowatts: Hundredths.units(part.figures.kilowatts.units * part.units),
+    kilowatts: if part.is_on {
+      Hundredths.units(part.figures.kilowatts.units * part.units)
+    } else {
+      0
+    },
     cost: part.figures.price * part.units,
   }
 }

@@ -32,7 +32,6 @@ view PartRow(part: Part) {
   <div class="part">
     <button
       class="plain pick"
-      class.muted={not part.is_on}
       aria-pressed={part.id == state.selected.id}
       on.click={state.select(part.id)}
     >
