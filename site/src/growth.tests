@@ -34,6 +34,31 @@ test "a good verdict gives the first failing day, and the tab says what it break
   expect largest_batch(tab) == "771 fish"
 }
 
+test "a good verdict gives the first thinning that takes fish" {
+  tab = open_tab("/")
+  (sample, verdict) = each(
+    (
+      "Nursery",
+      "It could take 1,330 more fish. The plan's first thinning takes 1,281 fish on day 0.",
+    ),
+    (
+      "Caviar raceways",
+      "It could take 128 more fish. The plan's first thinning takes 18 fish on day 90.",
+    ),
+    ("Grow-out hall", "It could take 35 more fish. As the fish grow, day 5 is the first to fail."),
+  )
+  open_sample(tab, sample)
+  expect tab.texts(css(".verdict p")) == [verdict]
+}
+
+test "the verdict gives no thinning if it's bad, or if none takes any fish" {
+  tab = open_growth()
+  enter(tab, "Thin every days", "30")
+  expect tab.count(css(".verdict .thinned")) == 1
+  enter(tab, "Number of fish", each("1236", "771"))
+  expect tab.count(css(".verdict .thinned")) == 0
+}
+
 test "the largest batch is stocked by its button, and one undo takes that back" {
   tab = open_growth()
   tab.click("Stock 771 fish")

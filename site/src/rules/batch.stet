@@ -30,6 +30,11 @@ pub fn Forecast.first_failing_day(self) -> Size? {
   @days.find_where(day => not day.is_safe)
 }
 
+// The first day on which a thinning takes any fish.
+pub fn Forecast.first_thinning(self) -> Size? {
+  @days.find_where(day => day.thinned > 0)
+}
+
 pub fn Forecast.days_where(self, test: fn(Size, Day) -> Bool) -> List<Size> {
   var found = List<Size>()
   for at, day in @days {

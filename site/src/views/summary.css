@@ -27,7 +27,7 @@ dd { margin: 0; font-size: 12.5px; line-height: 1.35 }
 .verdict > div { flex: 1 }
 .verdict > :global(svg) { flex: none; margin-top: 3px; color: var(--tone) }
 .verdict strong { color: var(--tone) }
-.outgrown { color: var(--capping); font-weight: 600 }
+.thinned, .outgrown { color: var(--capping); font-weight: 600 }
 .verdict ul, .verdict p { margin: 0; padding: 0; list-style: none }
 
 @media (max-width: 1150px) {

@@ -1,5 +1,6 @@
 // The verdict and the main figures, above the drawing.
 import icons { Icon }
+import ../rules/batch { Forecast }
 import ../rules/capacity { Verdict }
 import ../rules/design { max_feed, max_fish }
 import ../rules/limits { room_for }
@@ -103,12 +104,7 @@ pub view Status() {
               "It's stocked to capacity."
             }
           </span>
-          if state.outlook is :planned(plan) and plan.first_failing_day() is some(day) {
-            " "
-            <span class="outgrown">
-              "As the fish grow, day {day.with_commas()} is the first to fail."
-            </span>
-          }
+          if state.outlook is :planned(plan) { <Ahead plan={plan}/> }
         </p>
       }
       <ul>
@@ -119,4 +115,19 @@ pub view Status() {
       <button class="small" on.click={state.set_levels()}>"Mend the levels"</button>
     }
   </div>
+}
+
+// What the plan has in store for a loop that's sound today.
+view Ahead(plan: Forecast) {
+  if plan.first_thinning() is some(day) {
+    fish = plan.days[day].thinned
+    " "
+    <span class="thinned">
+      "The plan's first thinning takes {fish.with_commas()} fish on day {day.with_commas()}."
+    </span>
+  }
+  if plan.first_failing_day() is some(day) {
+    " "
+    <span class="outgrown">"As the fish grow, day {day.with_commas()} is the first to fail."</span>
+  }
 }
