@@ -228,6 +228,32 @@ test "the chart draws each day's feed and density against their limits" {
   ]
 }
 
+// A band runs from the start of its first day to the end of its last.
+fn shading(tab: BrowserTab) -> List<Text> {
+  ["feed-chart", "density-chart"].map(
+    chart => tab.attribute(css("#{chart} .failing"), "d") else panic("each chart has a path")
+  )
+}
+
+test "each chart is shaded only where it's over its own bound" {
+  // The density is exactly at its limit on day 71.
+  tab = open_growth()
+  expect shading(tab) == ["M5 0 V-440 H72 V0 Z", ""]
+
+  enter(tab, "Number of fish", "1000")
+  enter(tab, "Daily feed, by body weight %", "0.4")
+  enter(tab, "Harvest weight kg", "12")
+  expect shading(tab) == ["", "M245 0 V-440 H330 V0 Z"]
+  expect tab.texts(css(".failing-days")) == ["Failing days: 245 to 329"]
+}
+
+test "with no flow, any feed is over the cap" {
+  tab = open_tab("/")
+  tab.click("High-lift pump on")
+  tab.click("Growth")
+  expect shading(tab) == ["M0 0 V-440 H72 V0 Z", ""]
+}
+
 test "the chart marks just the days that fail" {
   tab = open_growth()
   expect tab.texts(css(".failing-days")) == ["Failing days: 5 to 71"]
@@ -237,9 +263,7 @@ test "the chart marks just the days that fail" {
   enter(tab, "Number of fish", "1000")
   add_feed_row(tab, "7", "0.6")
   expect tab.texts(css(".failing-days")) == ["Failing days: 32 to 50"]
-  for chart in ["feed-chart", "density-chart"] {
-    expect tab.attribute(css("#{chart} .failing"), "d") == "M32 0 V-440 H51 V0 Z"
-  }
+  expect shading(tab) == ["M32 0 V-440 H51 V0 Z", ""]
 
   tab.click("Stock 885 fish")
   expect tab.count(css(".failing-days")) == 0

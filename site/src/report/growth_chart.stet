@@ -11,12 +11,13 @@ const height = 440
 
 const most_ticks = 6
 
-// Days in a row that all fail.
+// Days in a row.
 data Spell { first: Int, last: Int }
 
-fn failing_spells(plan: Forecast) -> List<Spell> {
+fn spells_where<T>(days: [T], test: fn(T) -> Bool) -> List<Spell> {
   var spells = List<Spell>()
-  for day in plan.days_where((_, it) => not it.is_safe) {
+  for day, it in days {
+    if not test(it) { continue }
     if spells.last()?.last == day - 1 {
       spells[spells.size - 1].last = day
     } else {
@@ -37,7 +38,7 @@ fn Spell.text(self) -> Text {
 
 pub view GrowthChart(plan: Forecast) {
   design = state.current
-  spells = failing_spells(plan)
+  spells = spells_where(plan.days, day => not day.is_safe)
   feeds = plan.days.map(day => Int(day.feed()))
   densest = plan.days.max_by(day => design.density_of(day.stock)) else panic("there's a day 0")
   has_cap = plan.feed_cap < max_feed
@@ -49,7 +50,6 @@ pub view GrowthChart(plan: Forecast) {
       amounts={feeds}
       bound={if has_cap { plan.feed_cap } else { none }}
       bound_title={if has_cap { "Feed cap, {to_the_gram(plan.feed_cap)}" } else { "No feed cap" }}
-      spells={spells}
     />
     <Plot
       id="density-chart"
@@ -57,7 +57,6 @@ pub view GrowthChart(plan: Forecast) {
       amounts={plan.days.map(day => design.density_of(day.stock))}
       bound={design.limits.density * 1_000_000}
       bound_title="Your limit, {design.limits.density} kg/m³"
-      spells={spells}
     />
   </div>
   if not spells.is_empty() {
@@ -65,17 +64,11 @@ pub view GrowthChart(plan: Forecast) {
   }
 }
 
-view Plot(
-  id: HtmlName,
-  title: Str,
-  amounts: [Int],
-  bound: Int?,
-  bound_title: Str,
-  spells: [Spell],
-) {
+view Plot(id: HtmlName, title: Str, amounts: [Int], bound: Int?, bound_title: Str) {
   days = amounts.size
   full_scale = max(amounts.max() else 1, bound else 0)
-  bands = spells.map(spell => "M{spell.first} 0 V-{height} H{spell.last + 1} V0 Z")
+  over = spells_where(amounts, amount => bound is some(most) and amount > most)
+  bands = over.map(spell => "M{spell.first} 0 V-{height} H{spell.last + 1} V0 Z")
 
   <figure id={id} class="plot">
     <figcaption>
