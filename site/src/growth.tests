@@ -228,6 +228,30 @@ test "the chart draws each day's feed and density against their limits" {
   ]
 }
 
+test "each chart has a scale up its side, whose marks are level with the amounts" {
+  tab = open_growth()
+  expect tab.texts(css("#feed-chart .scale small")).join(", ") == "0 kg, 20 kg, 40 kg, 60 kg, 80 kg"
+  expect tab.texts(css("#density-chart .scale small")).join(", ")
+    == "0 kg/m³, 20 kg/m³, 40 kg/m³, 60 kg/m³, 80 kg/m³"
+
+  // The highest feed of 96 kg is drawn 400 high, so 20 kg is 83.
+  expect tab.attribute(css("#feed-chart .rules"), "d")
+    == "M0 0 H72 M0 -83 H72 M0 -166 H72 M0 -250 H72 M0 -333 H72"
+  label = tab.bounding_box(css("#density-chart .scale small:last-child"))
+  chart = tab.bounding_box(css("#density-chart svg"))
+  expect (label.y + label.height / 2.0 - (chart.y + chart.height * 40.0 / 440.0)).abs() < 1.5
+}
+
+test "a scale goes down to grams when there's little feed" {
+  tab = open_tab("/")
+  tab.click("Drain and refill on")
+  tab.click("Stock")
+  enter(tab, "Number of fish", "1")
+  tab.click("Growth")
+  expect tab.texts(css("#feed-chart .scale small")).join(", ")
+    == "0 kg, 0.02 kg, 0.04 kg, 0.06 kg, 0.08 kg"
+}
+
 // A band runs from the start of its first day to the end of its last.
 fn shading(tab: BrowserTab) -> List<Text> {
   ["feed-chart", "density-chart"].map(

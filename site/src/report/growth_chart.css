@@ -1,6 +1,13 @@
 .plots { display: grid; grid-template-columns: repeat(auto-fit, minmax(280px, 1fr)); gap: 12px 24px }
-.plot { margin: 0 8px 0 0 }
-figcaption { display: flex; flex-wrap: wrap; gap: 0 16px; margin-bottom: 4px }
+
+.plot {
+  display: grid;
+  grid-template-columns: auto minmax(0, 1fr);
+  align-content: end;
+  margin: 0 8px 0 0;
+}
+
+figcaption { grid-column: span 2; display: flex; flex-wrap: wrap; gap: 0 16px; margin-bottom: 4px }
 figcaption, .failing-days { font-size: 12.5px }
 
 svg {
@@ -13,15 +20,21 @@ svg {
 }
 
 path { fill: none; vector-effect: non-scaling-stroke }
+.rules { stroke: var(--border) }
 .amounts { stroke: var(--primary-text); stroke-width: 2; stroke-linejoin: round }
 .bound { stroke: var(--foreground); stroke-dasharray: 4 3 }
 
 /* The outline keeps a single day in sight, even among ten years. */
 .failing { fill: var(--bad); stroke: var(--bad); stroke-width: 2; opacity: 0.22 }
 
-.axis { position: relative; height: 20px }
-.axis small { position: absolute; top: 2px; translate: -50%; white-space: nowrap }
-.axis small:first-child { translate: none }
+/* The labels share one cell, so that the scale is as wide as the widest of them. */
+.scale { display: grid; place-items: end; margin-right: 6px; white-space: nowrap }
+.scale small { grid-area: 1 / 1; position: relative; translate: 0 50% }
+
+.axis { grid-column: 2; position: relative; height: 24px }
+.axis small { position: absolute; top: 6px; translate: -50%; white-space: nowrap }
+.axis small:first-child { translate: calc(0.5ch - 100%) }
+.scale small, .axis small { font-size: 11px }
 .failing-days { margin: 0 }
 
 .amounts-key::before, .bound-key::before, .failing-days::before {

@@ -3,7 +3,7 @@
 import ../rules/batch { Forecast }
 import ../rules/design { max_feed }
 import ../state
-import ../views/numbers { density, to_the_gram }
+import ../views/numbers { density, to_the_gram, trimmed }
 
 // A day is one unit wide. The highest figure is drawn this high, with a little room above.
 const tallest = 400
@@ -48,6 +48,8 @@ pub view GrowthChart(plan: Forecast) {
       id="feed-chart"
       title="Daily feed, up to {to_the_gram(feeds.max() else 0)}"
       amounts={feeds}
+      unit="kg"
+      places={3}
       bound={if has_cap { plan.feed_cap } else { none }}
       bound_title={if has_cap { "Feed cap, {to_the_gram(plan.feed_cap)}" } else { "No feed cap" }}
     />
@@ -55,6 +57,8 @@ pub view GrowthChart(plan: Forecast) {
       id="density-chart"
       title="Density, up to {density(design, densest.stock)}"
       amounts={plan.days.map(day => design.density_of(day.stock))}
+      unit="kg/m³"
+      places={6}
       bound={design.limits.density * 1_000_000}
       bound_title="Your limit, {design.limits.density} kg/m³"
     />
@@ -64,9 +68,20 @@ pub view GrowthChart(plan: Forecast) {
   }
 }
 
-view Plot(id: HtmlName, title: Str, amounts: [Int], bound: Int?, bound_title: Str) {
+// The amounts and the bound count the unit to this many decimal places.
+view Plot(
+  id: HtmlName,
+  title: Str,
+  amounts: [Int],
+  unit: Str,
+  places: Size,
+  bound: Int?,
+  bound_title: Str,
+) {
   days = amounts.size
   full_scale = max(amounts.max() else 1, bound else 0)
+  marks = marks_up_to(full_scale)
+  rules = marks.map(mark => "M0 {-mark * tallest / full_scale} H{days}")
   over = spells_where(amounts, amount => bound is some(most) and amount > most)
   bands = over.map(spell => "M{spell.first} 0 V-{height} H{spell.last + 1} V0 Z")
 
@@ -75,7 +90,15 @@ view Plot(id: HtmlName, title: Str, amounts: [Int], bound: Int?, bound_title: St
       <span class="amounts-key">{title}</span>
       <span class.bound-key={bound is not none}>{bound_title}</span>
     </figcaption>
+    <div class="scale muted" aria-hidden="true">
+      for mark in marks {
+        <small style.bottom="{F64(mark * tallest / full_scale) * 100.0 / F64(height)}%">
+          "{trimmed(mark, places)} {unit}"
+        </small>
+      }
+    </div>
     <svg viewBox="0 -{height} {days} {height}" preserveAspectRatio="none" aria-hidden="true">
+      <path class="rules" d={rules.join(" ")}/>
       <path class="failing" d={bands.join(" ")}/>
       if bound is some(limit) {
         <path class="bound" d="M0 {-limit * tallest / full_scale} H{days}"/>
@@ -109,3 +132,18 @@ fn ticks(days: Size) -> List<Int> {
 
 expect ticks(2) == [0, 1] and ticks(72) == [0, 30, 60]
 expect ticks(3651) == [0, 730, 1460, 2190, 2920, 3650]
+
+// Round amounts for the scale up the side, from zero.
+fn marks_up_to(highest: Int) -> List<Int> {
+  var power = 1
+  loop {
+    for step in [power, power * 2, power * 5] {
+      if highest / step < most_ticks { return List.filled_by(highest / step + 1, at => at * step) }
+    }
+
+    power *= 10
+  }
+}
+
+expect marks_up_to(1) == [0, 1] and marks_up_to(6) == [0, 2, 4, 6]
+expect marks_up_to(119) == [0, 20, 40, 60, 80, 100] and marks_up_to(120) == [0, 50, 100]

@@ -9,6 +9,12 @@ pub fn decimal(count: Int, places: Size) -> Text {
   "{sign}{(count.abs() / unit).with_commas()}.{(count.abs() % unit).zero_pad(places)}"
 }
 
+// The same, without the zeros that end it.
+pub fn trimmed(count: Int, places: Size) -> Text {
+  if places == 0 { return count.with_commas() }
+  if count % 10 == 0 { trimmed(count / 10, places - 1) } else { decimal(count, places) }
+}
+
 pub fn meters(centimeters: Int) -> Text { "{decimal(centimeters, 2)} m" }
 
 pub fn euros(amount: Int) -> Text { "€{amount.with_commas()}" }
@@ -43,6 +49,7 @@ pub fn milligrams(nanograms: Int, substance: Substance, limit: Int? = none) -> T
   rounded(nanograms, if substance is :oxygen | :ammonia { 2 } else { 1 }, limit)
 }
 
+expect trimmed(0, 3) == "0" and trimmed(50, 3) == "0.05" and trimmed(2_000_000, 3) == "2,000"
 expect meters(-5) == "−0.05 m" and meters(726) == "7.26 m"
 expect kilograms(999) == "999 g" and kilograms(1_234_599) == "1,234.5 kg"
 expect milligrams(995_000, :ammonia) == "1.00" and milligrams(58_340_000, :nitrate) == "58.3"
