@@ -2,7 +2,7 @@
 // that comes out of one stage, whatever went in. A day's load is in nanograms, a day's flow is in
 // liters, and the units are spelled out here so that a slip in the rules' own isn't shared.
 import ./design { Design, taken_by }
-import ./treatment { Concentration, ceiling }
+import ./treatment { Concentration, Reading, ceiling }
 import ./water { Load, Substance, filter_follows_ammonia, settled, steps_for }
 
 // How much more of a substance the water has in a stage than it had on the way in.
@@ -74,6 +74,7 @@ pub proof fn oxygen_stays_within_ratings(
 // The ammonia that a filter takes out all becomes nitrate, and its oxygen is paid for in full.
 pub proof fn bacteria_count_in_full(design: Design, load: Load, at: Size, before: Concentration) {
   require at < design.parts.size and design.parts[at].model.kind == :biofilter
+  require design.parts[at].is_on
 
   claim if settled(design, load, :ammonia) is some(ammonia) {
     removed = ammonia[at].before - ammonia[at].inside
@@ -90,5 +91,24 @@ pub proof fn bacteria_count_in_full(design: Design, load: Load, at: Size, before
 
   if settled(design, load, :ammonia) is some(found) {
     filter_follows_ammonia(design, load, at, found[at].before - found[at].inside)
+  }
+}
+
+// A stage that's off changes nothing in the water that passes it, and none goes through it.
+pub proof fn off_changes_nothing(
+  design: Design,
+  load: Load,
+  at: Size,
+  substance: Substance,
+  before: Concentration,
+) {
+  require at < design.parts.size and not design.parts[at].is_on
+
+  spec step = steps_for(design, load, substance)[at]
+  claim step.through == 0 and step.pass(before) == Reading { before, inside: before, after: before }
+
+  // So the settled water that leaves it is just what left the stage before.
+  claim if settled(design, load, substance) is some(readings) {
+    at > 0 and readings[at].after == readings[at - 1].after
   }
 }

@@ -32,6 +32,9 @@ pub fn Forecast.first_failing_day(self) -> Size? {
 
 // The first day on which a thinning takes any fish.
 pub fn Forecast.first_thinning(self) -> Size? {
+  claim every at in 0..(result else @days.size) { @days[at].thinned <= 0 }
+  claim if result is some(first) { @days[first].thinned > 0 }
+
   @days.find_where(day => day.thinned > 0)
 }
 

@@ -48,6 +48,17 @@ pub fn bottleneck(design: Design, flow: Flow) -> Bottleneck {
   claim result.feed == feed_cap(design, flow, result.limit)
   claim every other: Limit { result.feed <= feed_cap(design, flow, other) }
 
+  // If the kind of part that treats the substance has a stage off, the first such is named.
+  claim every at, part in design.parts {
+    part.is_on
+      or part.model.kind != treated_by(result.limit.substance)
+      or (result.cause is :off(first)
+        and first <= at
+        and design.parts[first].model.kind == part.model.kind)
+  }
+
+  claim if result.cause is :off(at) { not design.parts[at].is_on }
+
   limit = Limit.all.min_by(it => feed_cap(design, flow, it)) else panic("there are five limits")
   feed = feed_cap(design, flow, limit)
   Bottleneck {

@@ -55,8 +55,27 @@ pub fn set_units(edit design: Design, at: Size, units: Units) {
 // This moves no levels, even if the loop then stops, so that switching back restores it.
 pub fn switch_stage(edit design: Design, at: Size, is_on: Bool) {
   require 0 < at < design.parts.size
+  claim identical(design, Design { ..old design, parts: design.parts })
+  claim design.parts.size == old design.parts.size and every index, was in old design.parts {
+    design.parts[index] == if index == at { Part { ..was, is_on } } else { was }
+  }
 
   design.parts[at].is_on = is_on
+}
+
+// Every answer is worked out from the design alone, so those come back too.
+pub proof fn switches_back(design: Design, at: Size) {
+  require 0 < at < design.parts.size and design.parts[at].is_on
+  claim identical(off_and_on(design, at), design)
+}
+
+spec fn off_and_on(design: Design, at: Size) -> Design {
+  require 0 < at < design.parts.size
+
+  var switched = design
+  switch_stage(edit switched, at, false)
+  switch_stage(edit switched, at, true)
+  switched
 }
 
 // Gives a stage one more unit. If it's full, its units grow by that much between them.

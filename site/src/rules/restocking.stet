@@ -45,6 +45,15 @@ pub proof fn agrees_with_typing(design: Design, stock: Stock, fish: FishCount) {
   }
 }
 
+// So a day fails just if it's over the bound of one of the two growth charts.
+pub proof fn fails_over_a_bound(design: Design, stock: Stock) {
+  claim is_safe(design.with_stock(stock), stock.fish)
+    == (stock.feed_for(stock.fish) <= most_feed(design)
+      and design.density_of(stock) <= design.limits.density * 1_000_000)
+
+  agrees_with_typing(design, stock, stock.fish)
+}
+
 // Any feed up to the most meets all the limits on the water at once, and no more does.
 proof fn most_feed_is_exact(design: Design, load: Load) {
   require design.profile().circulates()

@@ -8,6 +8,8 @@ pub data Upgrade { part: Part, more_fish: Int }
 
 // The largest gain comes first.
 pub fn upgrades(design: Design) -> List<Upgrade> {
+  claim every upgrade in result { upgrade.part.is_on }
+
   now = capacity(design) else 0
   var found = List<Upgrade>()
   for at, part in design.parts {

@@ -2,7 +2,7 @@
 import ./design { Biology, Design, Feed, Grams, intake_of }
 import ./hydraulics { Flow }
 import ./junctions { is_plumbed }
-import ./parts { Hundredths, Part, Tenths }
+import ./parts { Hundredths, Kind, Part, Tenths }
 import ./settling {
   all_add_no_more, can_run_out, has_steady_state, keeps_rising, stays_empty, resting,
   runs_out_at_rest, settle, settles_in_order, settles_under,
@@ -156,8 +156,9 @@ pub proof fn water_follows_the_pipes(design: Design, load: Load, substance: Subs
 // A loop with no way to put oxygen back is never called settled.
 pub proof fn oxygen_needs_a_source(design: Design, load: Load) {
   require every part in design.parts {
-    part.model.kind is not :oxygen | :exchange
-      and (part.model.kind != :biofilter or part.figures.aeration == 0)
+    not part.is_on
+      or (part.model.kind is not :oxygen | :exchange
+        and (part.model.kind != :biofilter or part.figures.aeration == 0))
   }
 
   claim settled(design, load, :oxygen) is none
@@ -165,24 +166,26 @@ pub proof fn oxygen_needs_a_source(design: Design, load: Load) {
   stays_empty(steps_for(design, load, :oxygen))
 }
 
+spec fn lacks(design: Design, kind: Kind) -> Bool {
+  every part in design.parts { part.model.kind != kind or not part.is_on }
+}
+
 // Nor is one whose fish make a waste that nothing takes out, however little they make.
 pub proof fn waste_needs_a_way_out(design: Design, load: Load) {
-  require load.feed > 0 and every part in design.parts { part.model.kind != :exchange }
-
-  spec kinds = design.parts.map(part => part.model.kind)
-  claim if design.biology.ammonia > 0 and not kinds.has(:biofilter) {
+  require load.feed > 0 and lacks(design, :exchange)
+  claim if design.biology.ammonia > 0 and lacks(design, :biofilter) {
     settled(design, load, :ammonia) is none
   }
 
-  claim if design.biology.solids > 0 and not kinds.has(:screen) {
+  claim if design.biology.solids > 0 and lacks(design, :screen) {
     settled(design, load, :solids) is none
   }
 
-  if design.biology.ammonia > 0 and not kinds.has(:biofilter) {
+  if design.biology.ammonia > 0 and lacks(design, :biofilter) {
     keeps_rising(steps_for(design, load, :ammonia))
   }
 
-  if design.biology.solids > 0 and not kinds.has(:screen) {
+  if design.biology.solids > 0 and lacks(design, :screen) {
     keeps_rising(steps_for(design, load, :solids))
   }
 }

@@ -76,7 +76,7 @@ pub proof fn stays_empty(steps: [Step]) {
 
 // If the first stage adds a substance and none takes it out, each lap leaves more of it.
 pub proof fn keeps_rising(steps: [Step]) {
-  require steps.size > 0 and steps[0].effect.change > 0
+  require steps.size > 0 and steps[0].effect.change > 0 and steps[0].through > 0
   require every step in steps { step.effect.pull == 0 and step.effect.change >= 0 }
   claim every start: Concentration { carried(steps, start) >= min(start + 1, ceiling) }
   claim not has_steady_state(steps)

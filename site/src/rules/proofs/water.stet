@@ -35,10 +35,12 @@ proof fn step_is_milder(
   spec harsh = step_of(part, substance, biology, heavy, more)
   claim is_milder(mild, harsh, substance)
 
-  through = intake_of(part).share_of(light.flow)
-  less_is_added(light.feed, heavy.feed, biology.oxygen, through)
-  less_is_added(light.feed, heavy.feed, biology.ammonia, through)
-  less_is_added(light.feed, heavy.feed, biology.solids, through)
+  if part.is_on {
+    through = intake_of(part).share_of(light.flow)
+    less_is_added(light.feed, heavy.feed, biology.oxygen, through)
+    less_is_added(light.feed, heavy.feed, biology.ammonia, through)
+    less_is_added(light.feed, heavy.feed, biology.solids, through)
+  }
 }
 
 proof fn less_is_nitrified(design: Design, light: Load, heavy: Load) {
@@ -97,6 +99,7 @@ pub proof fn less_feed_is_no_worse(design: Design, light: Load, heavy: Load, sub
 
 pub proof fn filter_follows_ammonia(design: Design, load: Load, at: Size, removed: Concentration) {
   require at < design.parts.size and design.parts[at].model.kind == :biofilter
+  require design.parts[at].is_on
   require settled(design, load, :ammonia) is some(ammonia)
     and removed == ammonia[at].before - ammonia[at].inside
   claim steps_for(design, load, :nitrate)[at].effect == Effect { change: removed }
