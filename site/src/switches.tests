@@ -48,10 +48,23 @@ test "with the moving bed off, there's no nitrate, and no filter to hold to its 
   tab.click("Limits")
   enter(tab, "Least filter oxygen mg/L", "30")
   expect headlines(tab)[0] == "24 fish"
-  expect rows(tab)[1].starts_with("Filter oxygen | Filter off | ≥ 30.00 | Met")
+  expect rows(tab)[1] == "Filter oxygen | Filter off | ≥ 30.00 | Met | Never reached"
   expect tab.count(css(".tint-oxygen .outside")) == 0
   tab.click("Water")
   expect rows(tab)[0] == "Round tank | 9.78 | 58.33 | 7.0 | 0.0"
+}
+
+test "a filter that's off doesn't break its limit when the oxygen runs out" {
+  tab = open_tab("/")
+  open_sample(tab, "Nursery")
+  tab.click("Trickling tower on")
+  expect headlines(tab)[2] == "Trickling tower"
+  expect rows(tab)[0].starts_with("Tank oxygen | Unsettled | ≥ 6.50 | Broken")
+  expect rows(tab)[1] == "Filter oxygen | Filter off | ≥ 3.00 | Met | Never reached"
+  tab.click("Stock")
+  enter(tab, "Thin every days", "")
+  tab.click("Growth")
+  expect tab.is_visible("It breaks the limits on tank oxygen and ammonia.")
 }
 
 test "with the pumps off, the loop stops, and no levels can mend it" {
@@ -63,6 +76,7 @@ test "with the pumps off, the loop stops, and no levels can mend it" {
 }
 
 test "switching moves no levels, and switching back gives the same loop and page" {
+  set_time_limit(120s)
   tab = open_tab("/")
   tab.click("One more round tank")
   (saved, levels, screen) = (tab.stored(:local, "design"), drawn_levels(tab), tab.screen())

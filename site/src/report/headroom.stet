@@ -38,14 +38,14 @@ fn water_margin(design: Design, load: Load, limit: Limit) -> Margin {
 
 // Only the limit on filter oxygen can apply to several stages, and there the lowest is the worst.
 fn worst_reading(design: Design, limit: Limit) -> Text {
+  if limit.is_waived(design) { return "Filter off" }
   readings = state.readings(limit.substance) else return "Unsettled"
   var watched = List<Int>()
   for at, reading in readings {
     if limit.applies_at(design, at) { watched.push(reading.inside) }
   }
 
-  has_filter = not design.positions_of(:biofilter).is_empty()
-  worst = watched.min() else return if has_filter { "Filter off" } else { "No filter" }
+  worst = watched.min() else return "No filter"
   "{milligrams(worst, limit.substance, limit: limit.bound(design))} mg/L"
 }
 

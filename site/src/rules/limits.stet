@@ -34,6 +34,13 @@ pub fn Limit.applies_at(self, design: Design, at: Size) -> Bool {
   if self == :filter_oxygen { part.model.kind == :biofilter and part.is_on } else { at == 0 }
 }
 
+// With every filter off, their limit isn't broken even if the oxygen runs out.
+pub fn Limit.is_waived(self, design: Design) -> Bool {
+  self == :filter_oxygen
+    and design.parts.any(part => part.model.kind == :biofilter)
+    and design.parts.all(part => part.model.kind != :biofilter or not part.is_on)
+}
+
 pub fn Limit.allows(self, design: Design, reading: Reading) -> Bool {
   if @substance == :oxygen {
     reading.inside >= @bound(design)
@@ -44,9 +51,11 @@ pub fn Limit.allows(self, design: Design, reading: Reading) -> Bool {
 
 pub fn Limit.is_met(self, design: Design, load: Load) -> Bool {
   claim result
-    == (settled(design, load, @substance) is some(all)
-      and every at in 0..all.size { not @applies_at(design, at) or @allows(design, all[at]) })
+    == (@is_waived(design)
+      or (settled(design, load, @substance) is some(all)
+        and every at in 0..all.size { not @applies_at(design, at) or @allows(design, all[at]) }))
 
+  if @is_waived(design) { return true }
   readings = settled(design, load, @substance) else return false
   for at, reading in readings {
     if @applies_at(design, at) and not @allows(design, reading) { return false }
