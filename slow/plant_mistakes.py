@@ -144,6 +144,32 @@ MISTAKES = [
     ("a plan counts harvest day's feed", "rules/batch.stet",
      "@days[..@harvest_day()].sum", "@days.sum",
      test("rules/batch.tests", "outgrow the hall")),
+
+    ("switched off, a stage still takes its flow", "rules/design.stet",
+     "if not part.is_on { return Intake", "if not part.is_on and is_exchange { return Intake",
+     proof("off_changes_nothing")),
+    ("switched off, a pump still lifts", "rules/design.stet",
+     "if not part.is_on { return Station", "if not part.is_on and head == 0 { return Station",
+     proof("station_of")),
+    ("switched off, a filter is held to its limit", "rules/limits.stet",
+     "part.model.kind == :biofilter and part.is_on }", "part.model.kind == :biofilter }",
+     proof("meets_limits")),
+    ("switched off, a filter is called starved", "rules/bottleneck.stet",
+     "switched_on(:biofilter)", "positions_of(:biofilter)",
+     test("rules/bottleneck.tests", "isn't starved")),
+    ("switched off, a pump is called the weakest", "rules/bottleneck.stet",
+     "design.switched_on(:pump).min_by", "design.positions_of(:pump).min_by",
+     test("rules/bottleneck.tests", "isn't starved")),
+    ("switched off, a pump is leveled as if it lifted", "rules/leveling.stet",
+     "if design.parts[at].is_pumping()", "if design.parts[at].model.kind == :pump",
+     test("rules/editing.tests", "are leveled like")),
+    ("switched off, a stage sets the levels again", "state.stet",
+     "change(it => switch_stage(edit it, at, is_on))",
+     "change(it => { switch_stage(edit it, at, is_on); it = releveled(it) else it })",
+     test("switches.tests", "even if others")),
+    ("a chart is shaded at its bound", "report/growth_chart.stet",
+     "amount > most", "amount >= most",
+     test("growth.tests", "over its own bound")),
 ]
 
 

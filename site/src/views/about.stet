@@ -27,6 +27,11 @@ pub view About(on.close) {
       "every day within limits until the next one."
     </p>
     <p>
+      <strong>"A stage that's off "</strong>
+      "treats nothing, as all of the water takes its bypass. Its level and inlet head still count, "
+      "and pumps that are off lift nothing."
+    </p>
+    <p>
       <strong>"In the picture, "</strong>
       "water levels are to scale, but the vessels aren't. A cone's head is pressure, so it isn't "
       "drawn as height."
