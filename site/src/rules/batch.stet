@@ -49,6 +49,7 @@ pub fn Forecast.days_where(self, test: fn(Size, Day) -> Bool) -> List<Size> {
 
 pub fn forecast(design: Design) -> Forecast fails NoPlan {
   claim succeeds == (grow(design.stock, design.plan) returns _)
+  claim if succeeds { result.feed_cap == most_feed(design) }
 
   // A day is called safe just if it would be, were it typed under Stock.
   claim if succeeds {
