@@ -1,5 +1,63 @@
 # Reviews
 
+## 2027-01-08, a second review, at 3d55b52
+
+I found three more bugs, all seen in the built page, in Chromium. The code hasn't changed since the
+review below, so its two bugs and six questions are still open.
+
+### Bugs
+
+**1. Adding a part can set levels that give away most of the flow, so a workable loop fails.**
+
+- Input: open the caviar raceways. With **Add a part**, add a trickling tower and then a fixed bed.
+  Press **Set levels**.
+- Right: about 146 m³/h, 432 fish and a good verdict. README.md says that if even falls "would lose
+  flow, each level is fitted for the most flow". The page gives those answers for the same parts when
+  the levels after the tanks are typed as 0.86, 0.82, 0.48, 0.44, 3.87, 1.83 and 1.19 m.
+- Seen: 44.0 m³/h, 142 fish and "Failing: the loop can't settle", with the pump blamed. Every fall has
+  9 cm to spare, and Set levels says "The levels are already set." Adding an air basin too, which only
+  adds lift, raises the flow to 144.2 m³/h.
+
+**2. An entry that's refused is dropped without a word if the next click leaves its form.**
+
+- Input: in the grow-out hall, under **Limits**, type `0,5` or `0.5 mg/L` for Most ammonia. Without
+  pressing Enter, click **Stock** or a part in the picture. Or type `25,5` for the drum screen's Most
+  flow, and click the next part in the list.
+- Right: the page says that the entry wasn't taken, as it does after Enter: "The page is still using
+  1.20." The same clicks do take `0.5`, which gives 733 fish and a failing verdict.
+- Seen: no message, then or on going back to the form. The limit is still 1.20, and the page says
+  1,235 fish and "The loop settles within every limit".
+
+**3. In a narrow window, dragging the picture sideways with a mouse moves a part instead.**
+
+- Input: open the grow-out hall in a window 700 pixels wide. Do as the key says: "Drag the picture
+  sideways to follow the loop." Start on the drain, and drag 250 pixels left and 8 up.
+- Right: the picture pans and the loop stays as it was, as with a finger. README.md says to drag it
+  sideways "in a window under 900 pixels wide", and at that width the key doesn't say that parts move.
+- Seen: the picture doesn't pan. The drain goes from 0.70 to 0.85 m, which is saved, and the verdict
+  becomes "Failing: the water doesn't go round". A drag that's exactly level does nothing. The parts'
+  columns cover about half of the picture, and a drag on the charts under them does pan.
+
+### For the owner to decide
+
+- **Should removing a part say that the levels are still set for it?** Add a trickling tower to the
+  raceways, and press **Remove this part**. The sample's own equipment now fails, with 368 fish where it
+  held 528, and the pump is blamed. Set levels mends it, but nothing suggests that.
+- **Should Add a part warn that a second set of pumps goes in line with the first?** Add a high-lift
+  pump to the hall from that menu. The flow falls from 177.3 to 120.0 m³/h, and the loop fails. It's the
+  **+** beside the pumps that puts one alongside.
+
+### What I tried
+
+- Every part added to each of the three running samples, and some swaps, removals and narrower pipes,
+  looking at the levels that the page chose.
+- 400 loops built from the samples by clicking, of which 383 ran. All 1,004 offers under "What one more
+  would do" gave the fish that they promised, and one more of the blamed part never lowered the capacity.
+- Blocked storage, a saved loop cut short, going Back to the page after another tab's change, a link
+  opened in the same tab, two links in a row, a reload at the question, and links with a stray ending.
+- Undo by key in a field and under a dialog, changing a type by keyboard, a plan that shrinks while its
+  table is on a later page, the CSV, nine stages in dark mode, and a phone 320 pixels wide.
+
 ## 2027-01-08, at 6615cce
 
 I found two bugs, and no wrong verdict, capacity or plan. Everything below was seen in the built
