@@ -2,7 +2,7 @@
 import ./capacity { capacity, capacity_is_exact }
 import ./design { Design, FishCount, max_parts }
 import ./hydraulics { Profile }
-import ./leveling { leveled }
+import ./leveling { is_well_leveled, leveled }
 import ./limits { is_safe }
 import ./parts { DailyRating, Hundredths, Model, Part, Tenths, UnitFlow, Units, sample_figures }
 
@@ -100,6 +100,8 @@ pub fn enlarge(edit design: Design, at: Size) {
 
 // If a change stopped the loop, this looks for levels that give it the flow that it had.
 fn keep_flowing(edit design: Design, before: Profile) {
+  claim identical(design, old design) or is_well_leveled(design, old design)
+
   if not before.circulates() or design.profile().circulates() { return }
   match leveled(design, least_flow: before.pumped_flow) {
     some(mended) => design = mended
@@ -108,12 +110,15 @@ fn keep_flowing(edit design: Design, before: Profile) {
 }
 
 pub fn level_if_stopped(edit design: Design) {
+  claim identical(design, old design) or is_well_leveled(design, old design)
+
   if not design.profile().circulates() and leveled(design) is some(mended) { design = mended }
 }
 
 // What Set levels does. It gives none if the loop is stopped, and no levels were found for it.
 pub fn releveled(design: Design) -> Design? {
   claim if result is some(found) { found.profile().circulates() }
+  claim if result is some(found) { identical(found, design) or is_well_leveled(found, design) }
 
   // A loop that runs loses no flow, and can still hold any stock that it could before.
   claim if design.profile().circulates() {

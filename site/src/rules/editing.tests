@@ -171,3 +171,48 @@ test "changing a count moves nothing unless the loop would stop" (seed: u32, at:
 
   expect design == counted
 }
+
+// Whether any levels leave room for this flow. It keeps each part as high as the water can reach,
+// in floating point, and sees if that gets back to the tanks.
+fn could_carry(design: Design, flow: Int) -> Bool {
+  friction = design.pipework.friction(flow)
+  var highest = F64(design.parts[0].level.units)
+  for at, part in design.parts {
+    if part.is_pumping() {
+      share = F64(flow) / F64(part.units * part.figures.flow.units)
+      if share > 1.0 { return false }
+      highest += (F64(part.figures.head.units) * (1.0 - share * share)).floor()
+    }
+
+    next = design.parts[(at + 1) % design.parts.size]
+    inlet = if next.model.kind == :pump { 0 } else { next.figures.head.units }
+    highest = min(highest - F64(friction + inlet), 1000.0)
+    if highest < -1000.0 { return false }
+  }
+
+  highest >= F64(design.parts[0].level.units)
+}
+
+type Edit = add(Model) | swap(at: u8, Model) | count(at: u8, Units) | set_levels
+
+test "any edit that moves the levels gives 95% of the most flow" (seed: u32, edits: List<Edit>) {
+  set_time_limit(120s)
+  var design = each(hand_leveled_farm(seed), switched_farm(seed), Sample.broodstock.design())
+  for change in edits + [Edit.set_levels] {
+    before = copy design.parts
+    match change {
+      :add(model) => if model.kind != :tanks { _ = add_part(edit design, model) }
+      :swap(at, model) => if before[at % before.size].model.kind == model.kind {
+        swap_model(edit design, at % before.size, model)
+      }
+      :count(at, units) => set_units(edit design, at % before.size, units)
+      :set_levels => design = releveled(design) else design
+    }
+
+    expect design.parts[0].level == before[0].level
+    if design.parts.any(now => before.any(was => was.id == now.id and was.level != now.level)) {
+      flow = design.profile().pumped_flow
+      expect design.profile().circulates() and not could_carry(design, flow * 100 / 95 + 1)
+    }
+  }
+}

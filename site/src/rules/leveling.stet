@@ -2,7 +2,25 @@
 import ./design { Design, station_of }
 import ./fitting { fitted }
 import ./hydraulics { Flow }
-import ./parts { WaterLevel }
+import ./parts { Part, WaterLevel }
+
+// Whether two loops have the same parts and pipes, with the tanks at the same level.
+pub spec fn differ_only_in_levels(one: Design, other: Design) -> Bool {
+  one.pipework == other.pipework
+    and one.parts.size == other.parts.size
+    and one.parts[0].level == other.parts[0].level
+    and every at, part in one.parts { other.parts[at] == Part { ..part, level: other.parts[at].level } }
+}
+
+// Whether `found` is the design at levels that give at least 95% of the flow that any levels could.
+pub spec fn is_well_leveled(found: Design, design: Design) -> Bool {
+  differ_only_in_levels(found, design)
+    and found.profile().circulates()
+    and every other: Design {
+      not (differ_only_in_levels(other, design) and other.profile().circulates())
+        or found.profile().pumped_flow * 100 >= other.profile().pumped_flow * 95
+    }
+}
 
 // Gives the same design at levels where it runs with at least this flow, or none if none were
 // found. The tanks stay put.
@@ -10,6 +28,8 @@ pub fn leveled(design: Design, least_flow: Flow = 1) -> Design? {
   claim if result is some(found) {
     found.profile().circulates() and found.profile().pumped_flow >= least_flow
   }
+
+  claim if result is some(found) { is_well_leveled(found, design) }
 
   // Even, round falls are the easiest to build, but they add lift, which costs flow.
   for step in [5, 1] {
