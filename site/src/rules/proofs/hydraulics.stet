@@ -1,7 +1,7 @@
 // Why it's enough to search for a pump's flow by halving.
 part of hydraulics
 
-proof fn slower_loses_less(pipework: Pipework, slow: Flow, fast: Flow) {
+pub proof fn slower_loses_less(pipework: Pipework, slow: Flow, fast: Flow) {
   require slow <= fast
   claim pipework.friction(slow) <= pipework.friction(fast)
 }
