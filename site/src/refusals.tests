@@ -1,6 +1,6 @@
 // An entry that's refused is never dropped without a word.
-import test_tabs { BrowserTab, css, open_tab }
-import ./steps { headlines, status }
+import test_tabs { BrowserTab, css, open_blank_tab, open_tab }
+import ./steps { add_feed_row, enter, headlines, status }
 
 with test_tabs
 
@@ -33,4 +33,107 @@ test "a good entry is taken without a notice when the next click leaves its form
   if each(false, true) { tab.click("Stock") } else { tab.click(css(".name", text: "Moving bed")) }
   expect notices(tab) == [] and headlines(tab)[0] == "733 fish"
   expect status(tab)[0] == "Failing: the loop settles outside your limits"
+}
+
+// This finds the fields on the page, so it covers any that are added later.
+test "every field's refusal is reported once, and changes nothing" {
+  set_time_limit(120s)
+  form = each(
+    "Round tank",
+    "Drum screen",
+    "Drain and refill",
+    "Moving bed",
+    "High-lift pump",
+    "Oxygen cone",
+    "Stock",
+    "Limits",
+    "Pipes",
+  )
+  tab = open_tab("/")
+  tab.click("Stock")
+  add_feed_row(tab, "6", "0.9")
+  saved = tab.stored(:local, "design")
+  show_form(tab, form)
+  names = tab.texts(css("aside label > span:first-child"))
+  expect names.size >= 2 and names.size == tab.count(css("aside label input"))
+  for name in names {
+    tab.click(css("aside label:has(input) > span", text: name))
+    figure = tab.value(css("input:focus"))
+    tab.type(css("input:focus"), "1,5")
+    tab.click(if form == "Pipes" { "Limits" } else { "Pipes" })
+    blank = "{name} must use a point for decimals. The page is still taking it as blank."
+    expect notices(tab) == [if figure.is_empty() { blank } else { refusal(name, figure) }]
+    tab.click("Dismiss")
+    show_form(tab, form)
+  }
+
+  expect notices(tab) == [] and tab.stored(:local, "design") == saved
+}
+
+fn show_form(tab: BrowserTab, form: Str) {
+  if form is not "Stock" | "Limits" | "Pipes" { tab.click("Parts") }
+  tab.click(form)
+}
+
+test "a refusal is reported by the time that any click has taken it off the screen" {
+  set_time_limit(120s)
+  (form, name, unit, target) = each(
+    ("Drum screen", "Power", "kW", "Remove this part"),
+    ("Drum screen", "Water level", "m", "Set levels"),
+    ("Stock", "Row 2, from", "kg", "Remove row 1"),
+    ("Stock", "Row 2, daily feed", "%", "Undo"),
+    ("Stock", "Number of fish", "", "Redo"),
+  )
+  tab = open_tab("/")
+  tab.click("Stock")
+  for from in ["6", "7"] { add_feed_row(tab, from, "0.9") }
+  enter(tab, "Number of fish", "900")
+  tab.click("Undo")
+  show_form(tab, form)
+  tab.type("{name} {unit}".trim(), "1,5")
+
+  // The reason pushes down the buttons under it, so it has to show before they can be aimed at.
+  tab.press("tab")
+  tab.click(target)
+  expect tab.count(css(".misfit")) == 0
+  [notice] = notices(tab) else panic("there should be one notice")
+  expect notice.starts_with("{name} must use a point for decimals.")
+}
+
+test "a figure that changes under a refusal is the one that's reported" {
+  tab = open_tab("/")
+  tab.click("Drum screen")
+  tab.type("Water level m", "0,9")
+  tab.click("Set levels")
+  expect notices(tab) == ["Water level must use a point for decimals. The page is now using 1.10."]
+}
+
+test "a refusal that's still on the screen, or has been put right, needs no notice" {
+  tab = open_tab("/")
+  tab.click("Limits")
+  tab.type("Most ammonia mg/L", "0,5")
+  tab.click("Water")
+  expect tab.count(css(".misfit")) == 1 and notices(tab) == []
+  tab.type("Most ammonia mg/L", each("0.5", "1.20"))
+  tab.click("Stock")
+  expect notices(tab) == []
+}
+
+test "in a narrow window, picking a part in the picture uses an entry or reports it" {
+  (is_touch, typed) = (each(false, true), each("0,5", "0.5"))
+  tab = open_blank_tab()
+  if is_touch { tab.add_touch_screen() }
+  tab.resize(700, 900)
+  tab.visit("/")
+  tab.click("Limits")
+  tab.type("Most ammonia mg/L", typed)
+  screen = css(".stage .name", text: "Drum screen")
+  if is_touch { tab.tap(screen) } else { tab.click(screen) }
+  expect tab.value("Most flow m³/h") == "250.0"
+  expect (headlines(tab)[0], notices(tab))
+    == if typed == "0.5" {
+      ("733 fish", [])
+    } else {
+      ("1,235 fish", [refusal("Most ammonia", "1.20")])
+    }
 }
