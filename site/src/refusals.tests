@@ -4,7 +4,10 @@ import ./steps { add_feed_row, enter, headlines, status }
 
 with test_tabs
 
-fn notices(tab: BrowserTab) -> List<Text> { tab.texts(css(".toast")) }
+// Each notice, without the button that dismisses it.
+fn notices(tab: BrowserTab) -> List<Text> {
+  tab.texts(css(".toast")).map(it => it.replace(" ×", ""))
+}
 
 fn refusal(name: Str, figure: Str) -> Text {
   "{name} must use a point for decimals. The page is still using {figure}."
@@ -77,12 +80,12 @@ fn show_form(tab: BrowserTab, form: Str) {
 
 test "a refusal is reported by the time that any click has taken it off the screen" {
   set_time_limit(120s)
-  (form, name, unit, target) = each(
-    ("Drum screen", "Power", "kW", "Remove this part"),
-    ("Drum screen", "Water level", "m", "Set levels"),
-    ("Stock", "Row 2, from", "kg", "Remove row 1"),
-    ("Stock", "Row 2, daily feed", "%", "Undo"),
-    ("Stock", "Number of fish", "", "Redo"),
+  (form, name, unit, target, figure) = each(
+    ("Drum screen", "Power", "kW", "Remove this part", "still using 0.75"),
+    ("Drum screen", "Water level", "m", "Set levels", "now using 1.10"),
+    ("Stock", "Row 2, from", "kg", "Remove row 1", "still using 7.000"),
+    ("Stock", "Row 2, daily feed", "%", "Undo", "still using 0.90"),
+    ("Stock", "Number of fish", "", "Redo", "now using 900"),
   )
   tab = open_tab("/")
   tab.click("Stock")
@@ -96,16 +99,7 @@ test "a refusal is reported by the time that any click has taken it off the scre
   tab.press("tab")
   tab.click(target)
   expect tab.count(css(".misfit")) == 0
-  [notice] = notices(tab) else panic("there should be one notice")
-  expect notice.starts_with("{name} must use a point for decimals.")
-}
-
-test "a figure that changes under a refusal is the one that's reported" {
-  tab = open_tab("/")
-  tab.click("Drum screen")
-  tab.type("Water level m", "0,9")
-  tab.click("Set levels")
-  expect notices(tab) == ["Water level must use a point for decimals. The page is now using 1.10."]
+  expect notices(tab) == ["{name} must use a point for decimals. The page is {figure}."]
 }
 
 test "a refusal that's still on the screen, or has been put right, needs no notice" {
@@ -120,6 +114,7 @@ test "a refusal that's still on the screen, or has been put right, needs no noti
 }
 
 test "in a narrow window, picking a part in the picture uses an entry or reports it" {
+  set_time_limit(120s)
   (is_touch, typed) = (each(false, true), each("0,5", "0.5"))
   tab = open_blank_tab()
   if is_touch { tab.add_touch_screen() }

@@ -1,5 +1,6 @@
 // Fields for numbers, which take their range from the number's own type.
 import json { Json }
+import ../notices
 
 pub data Misfit { reason: Text }
 
@@ -39,10 +40,24 @@ pub view Field<T: Json + Owned + Copy + Equal>(
   // An entry that was refused stays in the field, with the reason.
   var refused: (Text, Text)? = none
 
-  task forget_refusal {
+  live in_use = if @written.is_empty() { "taking it as blank" } else { "using {@written}" }
+
+  // The click that finishes an entry may also take the reason off the screen, before it's read. So
+  // a notice takes over if the amount changes, or the field goes.
+  fn hand_over_refusal(adverb: Str) {
+    (_, reason) = @refused.take() else return
+    notices.show("{label} {reason}. The page is {adverb} {@in_use}.", kind: :warning)
+  }
+
+  task report_on_change {
     restart on amount
 
-    @refused = none
+    hand_over_refusal("now")
+  }
+
+  task report_on_leaving {
+    on_exit(() => hand_over_refusal("still"))
+    await until false
   }
 
   fn enter(typed: Str) {
@@ -70,13 +85,7 @@ pub view Field<T: Json + Owned + Copy + Equal>(
     </span>
   </label>
   if @refused is some((_, reason)) {
-    <small class="misfit" role="alert">
-      if @written.is_empty() {
-        "This {reason}. The page is still taking it as blank."
-      } else {
-        "This {reason}. The page is still using {@written}."
-      }
-    </small>
+    <small class="misfit" role="alert">"This {reason}. The page is still {@in_use}."</small>
   }
 }
 
