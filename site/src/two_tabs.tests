@@ -3,7 +3,7 @@ import codec
 import json
 import test_tabs { BrowserTab, css, open_tab }
 import ./rules/samples { Sample }
-import ./steps { enter, headlines }
+import ./steps { enter, headlines, open_sample }
 
 with test_tabs
 
@@ -33,4 +33,86 @@ test "a replaced loop comes back after another tab's change, and Redo restores t
   for tab in [first, second] {
     expect headlines(tab)[0] == "14 fish" and not tab.is_checked("Drum screen on")
   }
+}
+
+type Move = change | undo | redo | replace
+data Turn { is_mine: Bool, move: Move }
+type Turns = List<Turn> where it.size <= 8
+
+fn saved(tab: BrowserTab) -> Text { tab.stored(:local, "design") else "" }
+
+// Presses a button until it's disabled, and gives each loop that it led to.
+fn press_out(tab: BrowserTab, button: Str) -> List<Text> {
+  var loops = List<Text>()
+  while not tab.is_disabled(button) {
+    tab.click(button)
+    loops.push(saved(tab))
+  }
+
+  loops
+}
+
+// My tab replaces a loop, and then both tabs take these turns.
+fn check_turns(turns: [Turn]) {
+  (mine, other) = (open_tab("/"), open_tab("/"))
+  for tab in [mine, other] { tab.click("Stock") }
+
+  opening = [Move.change, :change, :replace].map(move => Turn { is_mine: true, move })
+  var replaced = List<Text>(), is_looking_back = false
+  for at, turn in opening + turns {
+    tab = if turn.is_mine { mine } else { other }
+    before = saved(tab)
+    match turn.move {
+      :change => enter(tab, "Number of fish", "{at + 1}")
+      :undo => if not tab.is_disabled("Undo") { tab.click("Undo") }
+      :redo => if not tab.is_disabled("Redo") { tab.click("Redo") }
+      :replace => {
+        open_sample(tab, "Nursery")
+        if tab.is_visible("Replace") {
+          tab.click("Replace")
+          if turn.is_mine { replaced.push(copy before) }
+        }
+      }
+    }
+
+    if saved(tab) != before {
+      is_looking_back = turn.is_mine and turn.move is :undo | :redo
+    }
+  }
+
+  latest = saved(mine)
+  var reached = press_out(mine, "Undo")
+  for _ in 0..reached.size { mine.click("Redo") }
+
+  expect saved(mine) == latest
+
+  // If I've already undone as far as a loop, then it's showing, or Redo leads to it.
+  if is_looking_back { reached += [latest] + press_out(mine, "Redo") }
+  expect not replaced.is_empty() and replaced.all(it => reached.has(it))
+}
+
+test "whatever two tabs do, I can get back each loop that I replaced" (turns: Turns) {
+  set_time_limit(120s)
+  check_turns(turns)
+}
+
+test "a replaced loop isn't lost by undoing past it, and then making a change in either tab" {
+  set_time_limit(120s)
+  back = Turn { is_mine: true, move: :undo }
+  check_turns([back, back, Turn { is_mine: each(false, true), move: :change }])
+}
+
+test "Redo still restores what I undid after another tab's change, which Undo then brings back" {
+  (mine, other) = (open_tab("/"), open_tab("/"))
+  mine.click("One more oxygen cone")
+  open_sample(mine, "Caviar raceways")
+  mine.click("Replace")
+  other.click("Drum screen on")
+  mine.click("Undo")
+  other.click("One more raceway")
+  theirs = saved(other)
+  mine.click("Redo")
+  expect headlines(mine)[0] == "14 fish" and mine.texts(css(".units"))[0] == "4"
+  mine.click("Undo")
+  expect saved(mine) == theirs
 }
