@@ -1,6 +1,5 @@
 // The design that's being worked on, and what follows from it.
 import storage
-import extra/undo
 import widgets/dialog
 import ./notices
 import ./rules/batch { Forecast, forecast }
@@ -9,6 +8,7 @@ import ./rules/capacity { capacity, load_on, verdict }
 import ./rules/design { Design, Plan }
 import ./rules/editing { add_part, releveled, set_units, swap_model, switch_stage }
 import ./rules/growth { NoPlan }
+import ./rules/history { History }
 import ./rules/parts { Model, Part, Units, WaterLevel, sample_figures }
 import ./rules/samples { Sample }
 import ./rules/treatment { Reading }
@@ -16,10 +16,8 @@ import ./rules/water { Substance, settled }
 
 pub type Outlook = planned(Forecast) | unplanned(NoPlan)
 
-pub var history = undo.History<Design>.new()
-
-// Undo would erase what another tab has saved, so that clears the history.
-live saved = storage.slot("design", Sample.grow_out.design(), on.outside_change: @history.clear())
+live saved = storage.slot("design", Sample.grow_out.design(), on.outside_change: follow_other_tab())
+pub var history = History(@saved.value)
 var selected_id: u8? = none
 
 // While a part is being dragged, the page shows the design as it would be if that were dropped.
@@ -47,20 +45,25 @@ fn outlook_for(design: Design) -> Outlook {
 // A reading for each part, or none if the water doesn't go round or doesn't settle.
 pub fn readings(substance: Substance) -> List<Reading>? { @water[Int(substance)] }
 
+fn follow_other_tab() { @history.follow(@saved.value) }
+
 pub fn change(make_change: fn(edit Design)) {
   var next = copy @saved.value
-  @history.change(edit next, make_change)
+  make_change(edit next)
+  @history.change(next)
   @saved.set(next)
 }
 
 pub fn undo_change() {
-  var design = copy @saved.value
-  if @history.undo(edit design) { @saved.set(design) }
+  if not @history.can_undo() { return }
+  @history.undo()
+  @saved.set(@history.present)
 }
 
 pub fn redo_change() {
-  var design = copy @saved.value
-  if @history.redo(edit design) { @saved.set(design) }
+  if not @history.can_redo() { return }
+  @history.redo()
+  @saved.set(@history.present)
 }
 
 // A sample that was saved before there were plans has none.
@@ -81,7 +84,8 @@ pub action open(design: Design) {
     return
   }
 
-  change(it => it = design)
+  if is_own_work { @history.replace(design) } else { @history.change(design) }
+  @saved.set(design)
   @selected_id = none
 }
 

@@ -1,6 +1,7 @@
 // A loop that's replaced can be brought back, whatever other tabs do.
 import codec
 import json
+import random
 import test_tabs { BrowserTab, css, open_tab }
 import ./rules/samples { Sample }
 import ./steps { enter, headlines, open_sample }
@@ -37,7 +38,6 @@ test "a replaced loop comes back after another tab's change, and Redo restores t
 
 type Move = change | undo | redo | replace
 data Turn { is_mine: Bool, move: Move }
-type Turns = List<Turn> where it.size <= 8
 
 fn saved(tab: BrowserTab) -> Text { tab.stored(:local, "design") else "" }
 
@@ -91,8 +91,15 @@ fn check_turns(turns: [Turn]) {
   expect not replaced.is_empty() and replaced.all(it => reached.has(it))
 }
 
-test "whatever two tabs do, I can get back each loop that I replaced" (turns: Turns) {
+test "whatever two tabs do, I can get back each loop that I replaced" {
   set_time_limit(120s)
+
+  // A run takes seconds, so there are only a few. The history's own claims cover every run.
+  var rng = random.new(each(0..8)), turns = List<Turn>()
+  for _ in 0..8 {
+    turns.push(Turn { is_mine: rng.chance(0.5), move: Move.all[rng.below(Move.all.size)] })
+  }
+
   check_turns(turns)
 }
 
@@ -115,4 +122,26 @@ test "Redo still restores what I undid after another tab's change, which Undo th
   expect headlines(mine)[0] == "14 fish" and mine.texts(css(".units"))[0] == "4"
   mine.click("Undo")
   expect saved(mine) == theirs
+}
+
+test "a replaced loop comes back even if nothing more can be saved" {
+  tab = open_tab("/")
+  tab.click("One more oxygen cone")
+  tab.set_storage_full(true)
+  open_sample(tab, "Caviar raceways")
+  tab.click("Replace")
+  expect headlines(tab)[0] == "528 fish"
+  tab.click("Undo")
+  expect headlines(tab)[0] == "1,760 fish"
+}
+
+test "the loop that comes back is the one that was there when Replace was pressed" {
+  (mine, other) = (open_tab("/"), open_tab("/"))
+  mine.click("One more round tank")
+  open_sample(mine, "Nursery")
+  other.click("One more oxygen cone")
+  mine.click("Replace")
+  other.click("One more nursery tub")
+  _ = press_out(mine, "Undo")
+  expect mine.texts(css(".units")) == ["5", "1", "1", "2", "2", "2"]
 }
