@@ -1,5 +1,5 @@
 import test_tabs { BrowserTab, css, open_blank_tab, open_tab, wait }
-import ./steps { drawn_levels, enter }
+import ./steps { drawn_levels, enter, headlines }
 
 with test_tabs
 
@@ -139,4 +139,33 @@ test "the whole picture shows again in a wide window" {
   wait(1s)
   (picture, frame) = (tab.bounding_box(css("#side-view")), tab.bounding_box(css(".zoomable-frame")))
   expect (picture.width - frame.width).abs() < 1.0 and (picture.height - frame.height).abs() < 1.0
+}
+
+fn open_window(width: Int) -> BrowserTab {
+  tab = open_blank_tab()
+  tab.resize(width, 900)
+  tab.visit("/")
+  tab
+}
+
+// Presses the mouse in the middle of a part's column, and drags it by this many pixels.
+fn drag_part(tab: BrowserTab, title: Str, across: F64, down: F64) {
+  frame = css(".zoomable-frame")
+  (name, edges) = (tab.bounding_box(css(".stage .name", text: title)), tab.bounding_box(frame))
+  (x, y) = (name.x + name.width / 2.0 - edges.x, 120.0)
+  tab.point_at(frame, x, y)
+  tab.pointer_down()
+  for share in [0.3, 0.6, 1.0] { tab.point_at(frame, x + across * share, y + down * share) }
+
+  tab.pointer_up()
+  wait(1s)
+}
+
+test "in a narrow window, a mouse drag that starts on the drain pans the picture" {
+  tab = open_window(700)
+  drag_part(tab, "Drain and refill", -250.0, -8.0)
+  expect drawn_levels(tab)[2] == "1 at 0.70 m" and headlines(tab)[0] == "1,235 fish"
+  expect tab.bounding_box(css("#side-view")).x < -200.0 and tab.is_disabled("Undo")
+  tab.click(css(".stage .name", text: "Drain and refill"))
+  expect tab.texts(css(".stage.selected .name")) == ["Drain and refill"]
 }
