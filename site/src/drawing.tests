@@ -150,12 +150,13 @@ fn open_window(width: Int) -> BrowserTab {
 
 // Presses the mouse in the middle of a part's column, and drags it by this many pixels.
 fn drag_part(tab: BrowserTab, title: Str, across: F64, down: F64) {
-  frame = css(".zoomable-frame")
-  (name, edges) = (tab.bounding_box(css(".stage .name", text: title)), tab.bounding_box(frame))
-  (x, y) = (name.x + name.width / 2.0 - edges.x, 120.0)
-  tab.point_at(frame, x, y)
+  // The picture moves down the page if the verdict grows, so this measures from above both.
+  overview = css(".overview")
+  (name, edges) = (tab.bounding_box(css(".stage .name", text: title)), tab.bounding_box(overview))
+  (x, y) = (name.x + name.width / 2.0 - edges.x, name.y - 100.0 - edges.y)
+  tab.point_at(overview, x, y)
   tab.pointer_down()
-  for share in [0.3, 0.6, 1.0] { tab.point_at(frame, x + across * share, y + down * share) }
+  for share in [0.3, 0.6, 1.0] { tab.point_at(overview, x + across * share, y + down * share) }
 
   tab.pointer_up()
   wait(1s)
@@ -168,4 +169,35 @@ test "in a narrow window, a mouse drag that starts on the drain pans the picture
   expect tab.bounding_box(css("#side-view")).x < -200.0 and tab.is_disabled("Undo")
   tab.click(css(".stage .name", text: "Drain and refill"))
   expect tab.texts(css(".stage.selected .name")) == ["Drain and refill"]
+}
+
+test "under 900 pixels, a mouse drag does nothing but pan, wherever it starts and goes" {
+  set_time_limit(120s)
+  (width, shows_all) = each((420, false), (700, false), (700, true), (899, false))
+  tab = open_window(width)
+  tab.click("Limits")
+  if shows_all { tab.click("Show all") }
+  wait(1s)
+  levels = drawn_levels(tab)
+  expect not tab.is_visible("Click a part to edit it, or drag it up or down.")
+
+  // Each drag to the left brings the next part into view.
+  for title in tab.texts(css(".stage .name")) {
+    before = tab.bounding_box(css("#side-view")).x
+    drag_part(tab, title, 0.0, 40.0)
+    drag_part(tab, title, -130.0, -20.0)
+    expect drawn_levels(tab) == levels and tab.is_disabled("Undo")
+    expect tab.texts(css(".stage.selected .name")) == ["Round tank"]
+      and tab.is_visible("In the tanks")
+    if title == "Round tank" {
+      expect (tab.bounding_box(css("#side-view")).x < before) != shows_all
+    }
+  }
+}
+
+test "from 900 pixels, a mouse still drags a part up or down" {
+  tab = open_window(each(900, 1440))
+  expect tab.is_visible("Click a part to edit it, or drag it up or down.")
+  drag_part(tab, "Round tank", 0.0, 29.0 * tab.bounding_box(css("#side-view")).width / 1040.0)
+  expect drawn_levels(tab)[0] == "4 at 1.00 m"
 }
