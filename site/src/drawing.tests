@@ -185,7 +185,7 @@ test "under 900 pixels, a mouse drag does nothing but pan, wherever it starts an
   for title in tab.texts(css(".stage .name")) {
     before = tab.bounding_box(css("#side-view")).x
     drag_part(tab, title, 0.0, 40.0)
-    drag_part(tab, title, -130.0, -20.0)
+    drag_part(tab, title, if shows_all { -60.0 } else { -130.0 }, -20.0)
     expect drawn_levels(tab) == levels and tab.is_disabled("Undo")
     expect tab.texts(css(".stage.selected .name")) == ["Round tank"]
       and tab.is_visible("In the tanks")
@@ -193,6 +193,12 @@ test "under 900 pixels, a mouse drag does nothing but pan, wherever it starts an
       expect (tab.bounding_box(css("#side-view")).x < before) != shows_all
     }
   }
+}
+
+test "in a narrow window, a click picks a part even if the mouse slips a little" {
+  tab = open_window(700)
+  drag_part(tab, "Drum screen", 2.0, 1.0)
+  expect tab.texts(css(".stage.selected .name")) == ["Drum screen"] and tab.is_disabled("Undo")
 }
 
 test "from 900 pixels, a mouse still drags a part up or down" {

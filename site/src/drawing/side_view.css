@@ -15,7 +15,7 @@
 .name { fill: var(--foreground); font-weight: 700; text-anchor: middle }
 .note { fill: var(--muted-foreground) }
 .level { text-anchor: middle }
-.stage { cursor: ns-resize }
+.movable { cursor: ns-resize }
 .column { fill: var(--primary-text); opacity: 0 }
 .stage:hover .column { opacity: 0.04 }
 .stage.selected .column { opacity: 0.09 }

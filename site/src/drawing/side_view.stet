@@ -35,6 +35,7 @@ fn opening_scale(window: Int) -> F64 {
 }
 
 pub view SideView(on.pick) {
+  live is_narrow = viewport.width < narrowest_desk
   live opening = opening_scale(viewport.width)
   var zoom = at_the_tanks(@opening)
 
@@ -71,9 +72,10 @@ pub view SideView(on.pick) {
     on.pick()
   }
 
-  // A finger is left to scroll the page, and to pan and zoom the picture.
+  // A finger is left to scroll the page, and to pan and zoom the picture. So is a mouse in a narrow
+  // window, where the picture has to be dragged to be seen.
   fn grab(part: Part, event: PointerEvent) {
-    if event.touch or not @drag.begin(part.id, event.handle) { return }
+    if event.touch or @is_narrow or not @drag.begin(part.id, event.handle) { return }
     pick(part.id)
     event.stop_propagation()
     @grip = Grip { id: part.id, level: part.level.units, y: event.client_y }
@@ -92,7 +94,7 @@ pub view SideView(on.pick) {
     label="Side view of the loop"
     most={4.0}
     zoom={edit @zoom}
-    class.tall={@opening > 1.0}
+    class.tall={@is_narrow}
     class.sideways={1.0 < @zoom.scale <= @opening}
   >
     <svg id="side-view" class="side-view" viewBox="0 0 {width} {height}">
@@ -107,6 +109,7 @@ pub view SideView(on.pick) {
         <g
           role="presentation"
           class="stage"
+          class.movable={not @is_narrow}
           class.selected={part.id == state.selected.id}
           on.pointerdown={grab(part, event)}
           on.click={pick(part.id)}
@@ -147,7 +150,7 @@ pub view SideView(on.pick) {
       }
     </svg>
   </Zoomable>
-  <Key is_cut_off={@opening > 1.0}/>
+  <Key is_cut_off={@is_narrow}/>
 }
 
 fn at_the_tanks(scale: F64) -> Zoom { Zoom(scale: scale, x: 0.5 / scale) }
@@ -158,8 +161,11 @@ view Key(is_cut_off: Bool) {
     <span class="lifted">"Pumped"</span>
     <span class="stopped">"Can't flow"</span>
     <span class="limit">"Your limit"</span>
-    <em class="wide-only">"Click a part to edit it, or drag it up or down."</em>
-    if is_cut_off { <em>"Drag the picture sideways to follow the loop."</em> }
+    if is_cut_off {
+      <em>"Drag the picture sideways to follow the loop."</em>
+    } else {
+      <em>"Click a part to edit it, or drag it up or down."</em>
+    }
   </p>
 }
 
