@@ -1,6 +1,6 @@
 import json
 import test_tabs { css, open_tab }
-import ./rules/design { Limits }
+import ./rules/design { Design, Limits }
 import ./rules/parts { Part }
 import ./rules/samples { Sample }
 import ./steps { enter, headlines, rows }
@@ -168,4 +168,27 @@ test "a reader who compares each figure with its limit gets the page's result" {
       if fish is 1198 | 1208 { expect (result == "Met") == (fish == 1198) }
     }
   }
+}
+
+fn tanks_row(design: Design) -> Text {
+  tab = open_tab("/")
+  tab.store(:local, "design", json.encode(design))
+  tab.click("Water")
+  rows(tab)[0]
+}
+
+test "the water table doesn't round the tanks' oxygen up onto its limit" {
+  var raceways = Sample.broodstock.design(), nursery = Sample.nursery.design()
+  raceways.parts[5].is_on = false
+  raceways.stock.fish = 99
+  nursery.stock.fish = 5331
+  expect tanks_row(raceways).starts_with("Raceway | 6.497 |")
+  expect tanks_row(nursery).starts_with("Nursery tub | 6.499 |")
+}
+
+test "the water table doesn't round the tanks' ammonia down onto its limit" {
+  var hall = Sample.grow_out.design()
+  hall.stock.fish = 1174
+  hall.limits.ammonia = 0.8
+  expect tanks_row(hall).starts_with("Round tank | 7.06 | 0.8002 |")
 }
