@@ -1,6 +1,6 @@
 import json
 import test_tabs { css, open_tab }
-import ./rules/design { Design, Limits }
+import ./rules/design { Design, Limits, WasteLimit }
 import ./rules/parts { Part }
 import ./rules/samples { Sample }
 import ./steps { enter, headlines, rows }
@@ -142,20 +142,23 @@ fn number_in(text: Str) -> F64 {
   text.words().list().filter_map(word => word.to_float()).first() else panic("there's no number")
 }
 
-test "a reader who compares each figure with its limit gets the page's result" {
-  set_time_limit(120s)
-  var design = Sample.grow_out.design()
-
-  // The stock passes each of these on its way up.
-  design.limits = Limits {
+// A stock passes each of these limits on its way from 1,198 fish to 1,208.
+fn hall_near_its_limits(nitrate: WasteLimit) -> Design {
+  limits = Limits {
     oxygen: 6.8,
     filter_oxygen: 5.5,
     ammonia: 0.82,
     solids: 7.02,
-    nitrate: each(57.52, 57.58),
+    nitrate,
     density: 50,
   }
 
+  Design { ..Sample.grow_out.design(), limits }
+}
+
+test "a reader who compares each figure with its limit gets the page's result" {
+  set_time_limit(120s)
+  var design = hall_near_its_limits(each(57.52, 57.58))
   tab = open_tab("/")
   for fish in 1198..=1208 {
     design.stock.fish = fish
@@ -166,6 +169,29 @@ test "a reader who compares each figure with its limit gets the page's result" {
       expect (result == "Met")
         == if bound.starts_with("≥") { figure >= limit } else { figure <= limit }
       if fish is 1198 | 1208 { expect (result == "Met") == (fish == 1198) }
+    }
+  }
+}
+
+// With the test above, this puts each figure that has a limit on the right side of it, everywhere.
+test "a figure that has a limit reads the same in Headroom, in Water and in the picture" {
+  set_time_limit(120s)
+  var design = hall_near_its_limits(each(57.52, 57.58))
+  tab = open_tab("/")
+  for fish in 1198..=1208 {
+    design.stock.fish = fish
+    tab.store(:local, "design", json.encode(design))
+    tab.click("Headroom")
+    judged = tab.texts(css("tbody tr > :nth-child(2)")).map(it => it.replace(" mg/L", ""))
+    tab.click("Water")
+
+    // These are in Headroom's order. None of the water bypasses the moving beds.
+    places = [
+      ("oxygen", 0, 2), ("oxygen", 3, 2), ("ammonia", 0, 3), ("solids", 0, 4), ("nitrate", 0, 5),
+    ]
+    for limit, (substance, at, column) in places {
+      expect tab.texts(css("tbody tr > :nth-child({column})"))[at] == judged[limit]
+      expect tab.texts(css(".tint-{substance} .figure"))[at].replace(" ✕", "") == judged[limit]
     }
   }
 }
