@@ -1,5 +1,5 @@
 // A chart of each substance, lined up under the stages.
-import ../rules/limits { Limit }
+import ../rules/limits { Limit, limit_at }
 import ../rules/treatment { Reading }
 import ../rules/water { Substance }
 import ../state
@@ -53,7 +53,7 @@ view Chart(substance: Substance, readings: [Reading], frames: [Frame]) {
     d="M{frames[0].left} {-limits[0].bound(design) * tallest / full_scale} h{frames[0].width}"
   />
   for at, reading in readings key at {
-    watching = limits.first_where(it => it.applies_at(design, at))
+    watching = limit_at(design, at, substance)
     is_outside = watching is some(limit) and not limit.allows(design, reading)
     checked = milligrams(reading.inside, substance, limit: watching?.bound(design))
     leaving = milligrams(reading.after, substance)

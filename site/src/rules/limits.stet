@@ -34,6 +34,13 @@ pub fn Limit.applies_at(self, design: Design, at: Size) -> Bool {
   if self == :filter_oxygen { part.model.kind == :biofilter and part.is_on } else { at == 0 }
 }
 
+// The limit on a substance in this stage, if there is one.
+pub fn limit_at(design: Design, at: Size, substance: Substance) -> Limit? {
+  require at < design.parts.size
+
+  Limit.all.first_where(limit => limit.substance == substance and limit.applies_at(design, at))
+}
+
 // With every filter off, their limit isn't broken even if the oxygen runs out.
 pub fn Limit.is_waived(self, design: Design) -> Bool {
   self == :filter_oxygen
