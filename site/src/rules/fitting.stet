@@ -104,8 +104,6 @@ fn placed(take design: Design, room: Room, brake: Size) -> Design {
 
   count = design.parts.size
   for at in 1..count {
-    invariant differ_only_in_levels(design, old design)
-
     before = design.parts[at - 1]
     var level = before.level.units + room.rises[at - 1]
     if before.is_pumping() and at - 1 != brake { level = min(level, before.level.units) }

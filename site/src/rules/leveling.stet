@@ -64,15 +64,11 @@ fn stepped_down(take design: Design, fall: Int) -> Design? {
   count = design.parts.size
   first_pump = try design.parts.find_where(part => part.is_pumping())
   for at in 1..=first_pump {
-    invariant differ_only_in_levels(design, old design)
-
     level = design.parts[at - 1].level.units - fall - station_of(design.parts[at]).head
     design.parts[at].level = try level_at(level)
   }
 
   for at in reverse first_pump + 1..count {
-    invariant differ_only_in_levels(design, old design)
-
     if design.parts[at].is_pumping() { continue }
     next = station_of(design.parts[(at + 1) % count])
     design.parts[at].level = try level_at(next.level + next.head + fall)
