@@ -170,6 +170,28 @@ MISTAKES = [
     ("a chart is shaded at its bound", "report/growth_chart.stet",
      "amount > most", "amount >= most",
      test("growth.tests", "over its own bound")),
+
+    ("even falls may give 94% of the flow", "rules/leveling.stet",
+     "const least_percent = 95", "const least_percent = 94",
+     proof("leveled")),
+    ("fitted levels keep out of the ground", "rules/fitting.stet",
+     "- rises[at], -max_height)", "- rises[at], 0)",
+     proof("room_at")),
+    ("a refused entry leaves without a word", "views/field.stet",
+     'on_exit(() => hand_over_refusal("still"))', "on_exit(() => @refused = none)",
+     test("refusals.tests", "a refused limit")),
+    ("another tab's change forgets a replaced loop", "rules/history.stet",
+     "if @replaced.is_empty() { self", "if @replaced.size <= 1 { self",
+     proof("site/src/rules/history.stet")),
+    ("Replace makes no promise", "state.stet",
+     "@history.replace(design)", "@history.change(design)",
+     test("two_tabs.tests", "Redo restores that change")),
+    ("a window of 900 pixels can't move a part", "drawing/side_view.stet",
+     "viewport.width < narrowest_desk", "viewport.width <= narrowest_desk",
+     test("drawing.tests", "from 900 pixels")),
+    ("Water gives extra places for the tanks alone", "report/readings.stet",
+     "all[at].after == all[at].inside", "at == 0",
+     test("report.tests", "reads the same")),
 ]
 
 
