@@ -14,7 +14,12 @@ fn leaving(at: Size, substance: Substance) -> Text {
   all = state.readings(substance) else return "Unsettled"
 
   // A limit isn't on the water that leaves a stage, if a bypass has changed it.
-  limit = if all[at].after == all[at].inside { limit_at(state.current, at, substance) } else { none }
+  limit = if all[at].after == all[at].inside {
+    limit_at(state.current, at, substance)
+  } else {
+    none
+  }
+
   milligrams(all[at].after, substance, limit: limit?.bound(state.current))
 }
 
