@@ -117,7 +117,7 @@ MISTAKES = [
      test("rules/bottleneck.tests", "awkward farm")),
     ("a new pump's falls are rounded", "rules/editing.stet",
      "match leveled(design, least_flow: before.pumped_flow)", "match leveled(design)",
-     test("rules/editing.tests", "a new pump")),
+     test("rules/editing.tests", "never lowers the flow")),
     ("a field writes to the wrong limit", "views/forms.stet",
      "it.limits.solids = value", "it.limits.nitrate = value",
      test("parts.tests", "each label is on")),
