@@ -4,7 +4,7 @@ import ./rules/design { Biology, Stock }
 import ./rules/hydraulics { Pipework }
 import ./rules/parts { Figures }
 import ./rules/samples { Sample }
-import ./steps { enter, headlines, status }
+import ./steps { enter, headlines, remove_part, status }
 
 with test_tabs
 
@@ -115,4 +115,27 @@ test "fish that use nothing and make no waste have no feed cap" {
 
   expect headlines(tab)[..3] == ["1,920 fish", "No cap", "Nothing"]
     and tab.count(css(".cap-tag")) == 0
+}
+
+test "with no screen, the drain carries off the solids until it's switched off" {
+  tab = open_tab("/")
+  remove_part(tab, "Drum screen")
+  tab.click("Drain and refill")
+  enter(tab, "New water m³/h", "50")
+  expect headlines(tab)[0] == "1,421 fish"
+  tab.click("Drain and refill on")
+  expect headlines(tab)[..3] == ["None", "0 g a day", "No screen"]
+  expect status(tab)[1..] == [
+    "Solids keep building up: there's no screen.",
+    "Nitrate keeps building up: the drain and refill is off.",
+  ]
+}
+
+test "the page counts no higher than a million fish, so no extra unit would help" {
+  tab = open_tab("/")
+  tab.click("Stock")
+  enter(tab, "Weight of each kg", "0.001")
+  expect tab.texts(css("#capacity dd"))
+    == ["1,000,000 fish", "The page counts no higher. You have 1,200."]
+  expect tab.is_visible("No single extra unit would let this loop hold more fish.")
 }

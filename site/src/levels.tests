@@ -4,7 +4,7 @@ import json
 import test_tabs { BrowserTab, open_tab }
 import ./rules/parts { Part, WaterLevel }
 import ./rules/samples { Sample }
-import ./steps { add_part, drawn_levels, headlines, open_sample, status }
+import ./steps { add_part, drawn_levels, enter, headlines, open_sample, remove_part, status }
 
 with test_tabs
 
@@ -66,4 +66,46 @@ test "a second set of pumps is leveled for nearly all the flow too" {
   add_part(tab, "Low-lift pump")
   add_part(tab, "Oxygen cone")
   expect 147.0 <= flow(tab) <= 154.7 and fish(tab) >= 1461.0 and status(tab) == [good]
+}
+
+test "removing a part moves no levels, until Set levels wins the flow back" {
+  tab = open_tab("/")
+  open_sample(tab, "Caviar raceways")
+  add_part(tab, "Trickling tower")
+  remove_part(tab, "Trickling tower")
+  expect drawn_levels(tab)[1..]
+    == ["2 at 0.85 m", "1 at 0.80 m", "2 at 0.75 m", "2 at 3.90 m", "1 at 1.20 m"]
+  expect flow(tab) == 184.0 and fish(tab) == 475.0
+  tab.click("Set levels")
+  expect flow(tab) == 323.3 and fish(tab) == 528.0
+}
+
+test "Set levels keeps levels under 95% of the most flow, if new ones would hold fewer fish" {
+  tab = open_tab("/")
+  tab.click("Pipes")
+  enter(tab, "Bore mm", "500")
+  tab.click("Parts")
+  for _ in 0..3 { tab.click("One more high-lift pump") }
+
+  // The most flow is 478.0 m³/h, and even falls would hold 1,303 fish.
+  levels: List<Text> = [
+    "4 at 1.50 m", "1 at 1.00 m", "1 at 0.70 m", "2 at 0.30 m", "5 at −0.10 m", "1 at 2.00 m",
+  ]
+  expect drawn_levels(tab) == levels and flow(tab) == 445.7 and fish(tab) == 1304.0
+  tab.click("Set levels")
+  expect drawn_levels(tab) == levels and tab.is_visible("The levels are already set.")
+}
+
+test "no levels are found if a part would have to stand above 10 m" {
+  tab = open_tab("/")
+  open_sample(tab, "Nursery")
+  for _ in 0..2 { add_part(tab, "Trickling tower") }
+
+  expect flow(tab) == 88.2 and fish(tab) == 9111.0
+  add_part(tab, "Oxygen cone")
+  levels = drawn_levels(tab)
+  expect status(tab)[0] == "Failing: the water doesn't go round"
+  tab.click("Mend the levels")
+  expect tab.is_visible("No levels were found that work. Try a stronger pump or wider pipes.")
+  expect drawn_levels(tab) == levels
 }

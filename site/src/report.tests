@@ -3,7 +3,7 @@ import test_tabs { css, open_tab }
 import ./rules/design { Design, Limits, WasteLimit }
 import ./rules/parts { Part }
 import ./rules/samples { Sample }
-import ./steps { enter, headlines, rows }
+import ./steps { enter, headlines, open_sample, remove_part, rows, status }
 
 with test_tabs
 
@@ -217,4 +217,51 @@ test "the water table doesn't round the tanks' ammonia down onto its limit" {
   hall.stock.fish = 1174
   hall.limits.ammonia = 0.8
   expect tanks_row(hall).starts_with("Round tank | 7.06 | 0.8002 |")
+}
+
+// This is the README's example.
+test "the first offer makes room for 1,500 fish, and the summary and Growth give one feed cap" {
+  tab = open_tab("/")
+  tab.click("Stock")
+  enter(tab, "Number of fish", "1,500")
+  expect status(tab)
+    == ["Failing: the loop settles outside your limits", "Oxygen in the tanks is under your limit."]
+  expect tab.texts(css(".upgrade:first-child > *"))[..2] == ["+525 fish", "Add one oxygen cone"]
+
+  tab.click(css(".upgrade:first-child"))
+  expect status(tab) == ["The loop settles within every limit"]
+  expect headlines(tab)[..2] == ["1,760 fish", "88.0 kg a day"]
+  expect tab.is_visible("As the fish grow, day 25 is the first to fail.")
+  tab.click("Growth")
+  expect tab.is_visible("Feed cap, 88.029 kg")
+  expect tab.texts(css("#largest-batch .amount")) == ["1,100 fish"]
+}
+
+test "with no filter, the limit on filter oxygen is met unless the oxygen runs out" {
+  tab = open_tab("/")
+  remove_part(tab, "Moving bed")
+  expect headlines(tab)[0] == "24 fish" and headlines(tab)[2] == "No bacterial filter"
+  expect tab.has_text(css("#culprit"), "Add that part to feed more.")
+  expect rows(tab)[1].starts_with("Filter oxygen | No filter | ≥ 3.00 | Met")
+
+  open_sample(tab, "Nursery")
+  tab.click("Replace")
+  remove_part(tab, "Trickling tower")
+  expect rows(tab)[1].starts_with("Filter oxygen | Unsettled | ≥ 3.00 | Broken")
+}
+
+test "the levels table says where water would have to run uphill" {
+  tab = open_tab("/")
+  open_sample(tab, "A loop to rescue")
+  tab.click("Levels")
+  expect rows(tab)[1] == "Drum screen | 1.00 m | Moving bed | Uphill, and 0.74 m short"
+}
+
+test "the levels table and the picture say where the pumps can't lift the water" {
+  tab = open_tab("/")
+  tab.click("High-lift pump")
+  tab.type("Type", "Low-lift pump")
+  tab.click("Levels")
+  expect rows(tab)[4] == "Low-lift pump | −0.10 m | Oxygen cone | Can't be lifted 7.10 m"
+  expect tab.texts(css(".pipe.blocked")) == ["too high"]
 }

@@ -29,6 +29,11 @@ pub fn add_part(tab: BrowserTab, title: Str) {
   tab.click(role(:menuitem, title))
 }
 
+pub fn remove_part(tab: BrowserTab, title: Str) {
+  tab.click(title)
+  tab.click("Remove this part")
+}
+
 pub fn open_sample(tab: BrowserTab, title: Str) {
   tab.click("Sample loops")
   tab.click(role(:menuitem, title))
