@@ -34,7 +34,7 @@ pub live profile = @current.profile()
 pub live load = load_on(@current)
 pub live outcome = verdict(@current)
 pub live most_fish = capacity(@current)
-pub live feed_limit = if @load is some(load) { some(bottleneck(@current, load.flow)) } else { none }
+pub live feed_limit = bottleneck(@current)
 pub live outlook = outlook_for(@current)
 live water = Substance.all.map(substance => settled(@current, try @load, substance))
 

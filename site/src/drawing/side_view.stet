@@ -3,7 +3,6 @@ import page
 import viewport
 import extra/sortable/dragging
 import extra/zoomable { Zoom, Zoomable }
-import ../rules/design { max_feed }
 import ../rules/limits { room_for }
 import ../rules/parts { Part }
 import ../rules/treatment { per_milligram }
@@ -129,7 +128,7 @@ pub view SideView(on.pick) {
           />
           if not part.is_on { <OffTag frame={@frames[at]}/> }
           <Caption part={part} x={@frames[at].middle()}/>
-          if state.feed_limit is some(cap) and cap.feed < max_feed and cap.cause.part() == at {
+          if state.feed_limit is some(cap) and cap.cause.part() == at {
             <CapTag x={@frames[at].middle()}/>
           }
         </g>

@@ -1,7 +1,6 @@
 // Charts of each day's feed and density against their limits. They stretch to any width, so their
 // words are kept outside the drawing.
 import ../rules/batch { Forecast }
-import ../rules/design { max_feed }
 import ../state
 import ../views/numbers { density, to_the_gram, trimmed }
 
@@ -41,7 +40,6 @@ pub view GrowthChart(plan: Forecast) {
   spells = spells_where(plan.days, day => not day.is_safe)
   feeds = plan.days.map(day => Int(day.feed()))
   densest = plan.days.max_by(day => design.density_of(day.stock)) else panic("there's a day 0")
-  has_cap = plan.feed_cap < max_feed
 
   <div class="plots">
     <Plot
@@ -50,8 +48,8 @@ pub view GrowthChart(plan: Forecast) {
       amounts={feeds}
       unit="kg"
       places={3}
-      bound={if has_cap { plan.feed_cap } else { none }}
-      bound_title={if has_cap { "Feed cap, {to_the_gram(plan.feed_cap)}" } else { "No feed cap" }}
+      bound={plan.feed_cap}
+      bound_title={plan.feed_cap.map(cap => "Feed cap, {to_the_gram(cap)}") else "No feed cap"}
     />
     <Plot
       id="density-chart"

@@ -1,8 +1,8 @@
 // How close the loop is to each limit, and what would let it hold more.
 import fields
 import extra/data_table
-import ../rules/bottleneck { feed_cap }
-import ../rules/design { Design, max_feed }
+import ../rules/design { Design }
+import ../rules/feeding { feed_allowed }
 import ../rules/limits { Limit, room_for }
 import ../rules/upgrades { upgrades }
 import ../rules/water { Load }
@@ -25,14 +25,13 @@ fn density_margin(design: Design) -> Margin {
 }
 
 fn water_margin(design: Design, load: Load, limit: Limit) -> Margin {
-  feed = feed_cap(design, load.flow, limit)
   sign = if limit.substance == :oxygen { "≥" } else { "≤" }
   Margin {
     limit: limit.title,
     now: worst_reading(design, limit),
     bound: "{sign} {decimal(limit.bound(design) / 10_000, 2)}",
     is_met: limit.is_met(design, load),
-    fish: if feed == max_feed { none } else { design.stock.fish_fed_by(feed) },
+    fish: feed_allowed(design, load.flow, [limit]).map(feed => design.stock.fish_fed_by(feed)),
   }
 }
 

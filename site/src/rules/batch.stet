@@ -1,8 +1,9 @@
 // Follows a batch of fish from today through harvest.
 import ./design { Design, Feed, FishCount, Plan, Stock, max_fish }
+import ./feeding { feed_cap }
 import ./growth { NoPlan, grow }
 import ./limits { is_safe }
-import ./restocking { agrees_with_typing, capacity_for, most_feed }
+import ./restocking { agrees_with_typing, capacity_for }
 import ./survival { after_losses, dying, fewer_last, left_on, most_that_last }
 
 part proofs/batch
@@ -13,7 +14,7 @@ pub data Day { stock: Stock, lost: Int, thinned: Int, is_safe: Bool }
 pub fn Day.feed(self) -> Feed { @stock.feed_for(@stock.fish) }
 
 // The days run from day 0 through harvest.
-pub data Forecast { days: List<Day>, feed_cap: Feed, largest_batch: FishCount? }
+pub data Forecast { days: List<Day>, feed_cap: Feed?, largest_batch: FishCount? }
   where days.size >= 1
 
 pub fn Forecast.harvest_day(self) -> Size { @days.size - 1 }
@@ -49,7 +50,7 @@ pub fn Forecast.days_where(self, test: fn(Size, Day) -> Bool) -> List<Size> {
 
 pub fn forecast(design: Design) -> Forecast fails NoPlan {
   claim succeeds == (grow(design.stock, design.plan) returns _)
-  claim if succeeds { result.feed_cap == most_feed(design) }
+  claim if succeeds { result.feed_cap == feed_cap(design) }
 
   // A day is called safe just if it would be, were it typed under Stock.
   claim if succeeds {
@@ -88,8 +89,8 @@ pub fn forecast(design: Design) -> Forecast fails NoPlan {
   }
 
   grown = grow(design.stock, design.plan)
-  feed_cap = most_feed(design)
-  capacities = grown.map(stock => capacity_for(design, feed_cap, stock))
+  cap = feed_cap(design)
+  capacities = grown.map(stock => capacity_for(design, cap, stock))
   days = follow(design.stock.fish, design.plan, grown, capacities)
   prove every at, day in days {
     every fish: FishCount { is_safe_with(design, day, fish) == (fish <= capacities[at]) }
@@ -103,7 +104,7 @@ pub fn forecast(design: Design) -> Forecast fails NoPlan {
 
   proof finds_the_most(design, days, capacities, max_fish, 0, days.size)
   largest_batch = most_that_last(max_fish, design.plan.losses, capacities, 0, days.size)
-  Forecast { days, feed_cap, largest_batch }
+  Forecast { days, feed_cap: cap, largest_batch }
 }
 
 fn follow(stocked: FishCount, plan: Plan, grown: [Stock], capacities: [Int]) -> List<Day> {

@@ -105,9 +105,10 @@ test "a thinning takes none if not even one could stay, and a later one still ta
   design.limits.ammonia = 0.01
   design.biology.ammonia = 50
   found = forecast(design)
-  expect 400 < found.feed_cap < 600
+  cap = found.feed_cap else panic("ammonia caps feeding")
+  expect 400 < cap < 600
   expect thinnings(found).map(it => it.0) == [32] and failing_days(found) == days_from(0, 31)
-  expect found.harvest().fish == found.feed_cap / 80 and found.largest_batch is none
+  expect found.harvest().fish == cap / 80 and found.largest_batch is none
 }
 
 test "every sample has a plan of a few months to a year" {

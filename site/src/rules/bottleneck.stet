@@ -1,10 +1,11 @@
-// Finds how much can be fed, and which part stands in the way of more.
-import ./design { Design, Feed, FishCount, max_feed, station_of }
+// Finds which limit and which part stand in the way of more feed.
+import ./capacity { load_on }
+import ./design { Design, Feed, max_feed, station_of }
 import ./editing { enlarge, level_if_stopped }
-import ./hydraulics { Flow, max_bore, reach }
-import ./limits { Limit, is_safe, less_feed_meets, meets_limits, room_for }
+import ./feeding { cap_is_exact, feed_allowed, feed_cap }
+import ./hydraulics { max_bore, reach }
+import ./limits { Limit }
 import ./parts { Kind }
-import ./search { last_passing }
 import ./settling { settle }
 import ./treatment { ceiling }
 import ./water { Load, Substance, steps_for }
@@ -28,78 +29,45 @@ pub fn Cause.part(self) -> Size? {
   }
 }
 
+// `feed` is the feed cap, and `limit` is the first that a gram more would break.
 pub data Bottleneck { feed: Feed, limit: Limit, cause: Cause }
 
-// The most feed that one limit allows, which is zero if it allows none.
-pub fn feed_cap(design: Design, flow: Flow, limit: Limit) -> Feed {
-  require flow >= 1
-  claim result == 0 or limit.is_met(design, Load { flow, feed: result })
-  claim result == max_feed or not limit.is_met(design, Load { flow, feed: result + 1 })
+// There's none if the water doesn't go round, or if there's no cap.
+pub fn bottleneck(design: Design) -> Bottleneck? {
+  claim result?.feed == if design.profile().circulates() { feed_cap(design) } else { none }
 
-  last_passing(
-    0,
-    max_feed,
-    grams => Feed.of(grams) is some(feed) and limit.is_met(design, Load { flow, feed }),
-  )
-}
-
-pub fn bottleneck(design: Design, flow: Flow) -> Bottleneck {
-  require flow >= 1
-  claim result.feed == feed_cap(design, flow, result.limit)
-  claim every other: Limit { result.feed <= feed_cap(design, flow, other) }
-
-  // If the kind of part that treats the substance has a stage off, the first such is named.
-  claim every at, part in design.parts {
-    part.is_on
-      or part.model.kind != treated_by(result.limit.substance)
-      or (result.cause is :off(first)
-        and first <= at
-        and design.parts[first].model.kind == part.model.kind)
-  }
-
-  claim if result.cause is :off(at) { not design.parts[at].is_on }
-
-  limit = Limit.all.min_by(it => feed_cap(design, flow, it)) else panic("there are five limits")
-  feed = feed_cap(design, flow, limit)
-  Bottleneck {
-    feed,
-    limit,
-    cause: cause_of(design, Load { flow, feed: min(feed + 1, max_feed) }, limit),
-  }
-}
-
-// Any feed up to the cap meets all the limits on the water at once, and no more does.
-pub proof fn cap_is_exact(design: Design, load: Load) {
-  require load.feed > 0
-  claim if bottleneck(design, load.flow) returns found {
-    (load.feed <= found.feed) == every limit: Limit { limit.is_met(design, load) }
-  }
-
-  prove every limit: Limit {
-    limit.is_met(design, load) == (load.feed <= feed_cap(design, load.flow, limit))
-  } by {
-    cap = feed_cap(design, load.flow, limit)
-    if load.feed <= cap {
-      less_feed_meets(design, limit, load, Load { ..load, feed: cap })
-    } else {
-      // If this feed met the limit, then so would a gram over the cap.
-      less_feed_meets(design, limit, Load { ..load, feed: cap + 1 }, load)
+  // The limit that's named would set the same cap by itself, and no other would set a lower one.
+  claim if result is some(found) {
+    flow = design.profile().pumped_flow
+    feed_allowed(design, flow, [found.limit]) == found.feed and every other: Limit {
+      found.feed <= (feed_allowed(design, flow, [other]) else max_feed)
     }
   }
-}
 
-// So the feed cap and the capacity agree: a stock is safe just if it fits, and eats within the cap.
-pub proof fn cap_sets_capacity(design: Design, fish: FishCount) {
-  require design.profile().circulates()
-
-  spec flow = design.profile().pumped_flow
-  claim if bottleneck(design, flow) returns found {
-    is_safe(design, fish)
-      == (fish <= room_for(design) and fish <= design.stock.fish_fed_by(found.feed))
+  // If the kind of part that treats the substance has a stage off, the first such is named.
+  claim if result is some(found) {
+    every at, part in design.parts {
+      part.is_on
+        or part.model.kind != treated_by(found.limit.substance)
+        or (found.cause is :off(first)
+          and first <= at
+          and design.parts[first].model.kind == part.model.kind)
+    }
   }
 
-  cap_is_exact(design, Load { flow, feed: design.stock.feed_for(fish) })
-  prove meets_limits(design, fish) == is_safe(design, fish)
+  claim if result?.cause is some(:off(at)) { not design.parts[at].is_on }
+
+  flow = try load_on(design)?.flow
+  feed = try feed_cap(design)
+  over = Load { flow, feed: feed + 1 }
+  limit = Limit.all.first_where(it => not it.is_met(design, over))
+    else panic("a gram over the cap breaks a limit")
+  proof cap_is_exact(design, over, [limit])
+  prove every other: Limit { feed <= (feed_allowed(design, flow, [other]) else max_feed) } by {
+    if feed > 0 { cap_is_exact(design, Load { flow, feed }, [other]) }
+  }
+
+  Bottleneck { feed, limit, cause: cause_of(design, over, limit) }
 }
 
 pub table treated_by(substance: Substance) -> Kind {

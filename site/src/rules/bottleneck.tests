@@ -9,7 +9,7 @@ import ./limits { room_for }
 import ./parts { Figures, Hundredths, Part, Tenths }
 import ./samples { Sample }
 
-fn bottleneck_of(design: Design) -> Bottleneck { bottleneck(design, design.profile().pumped_flow) }
+fn bottleneck_of(design: Design) -> Bottleneck { bottleneck(design) else panic("there's no cap") }
 
 fn blame_after(change: fn(edit Design)) -> (Limit, Cause) {
   var design = Sample.grow_out.design()
@@ -170,7 +170,7 @@ test "another unit of the part that's blamed lets its limit take more feed" (far
   // A starved filter needs oxygen, and not more of itself.
   if found.cause is :starved(_) { return }
   design.parts[found.cause.part() else panic("a farm has every kind of part")].units += 1
-  expect feed_cap(design, design.profile().pumped_flow, found.limit) > found.feed
+  expect allowed_by(design, found.limit) > found.feed
 }
 
 // What this limit allows once each of these stages has one more unit, as the page would add it.
@@ -181,8 +181,12 @@ fn cap_with_more(take design: Design, stages: [Size], limit: Limit) -> Feed {
 }
 
 fn cap_of(design: Design, limit: Limit) -> Feed {
-  profile = design.profile()
-  if profile.circulates() { feed_cap(design, profile.pumped_flow, limit) } else { 0 }
+  if design.profile().circulates() { allowed_by(design, limit) } else { 0 }
+}
+
+// What one limit allows at the pumps' flow, whether or not the falls would carry that.
+fn allowed_by(design: Design, limit: Limit) -> Feed {
+  feed_allowed(design, design.profile().pumped_flow, [limit]) else max_feed
 }
 
 test "what the page says of the blame is so, on an awkward farm" (seed: u32) {
@@ -275,6 +279,11 @@ test "the feed cap meets every limit at once, whatever the figures" (
   var design = Design { ..farm.design(), biology, limits }
   design.parts[part.id % design.parts.size].figures = part.figures
   flow = max(design.profile().pumped_flow, 1)
-  feed = bottleneck(design, flow).feed
+  feed = feed_allowed(design, flow, Limit.all) else max_feed
   expect feed == 0 or Limit.all.all(limit => limit.is_met(design, Load { flow, feed }))
+
+  // Nor does looking for the cause panic, whichever limit goes first.
+  for limit in Limit.all {
+    _ = cause_of(design, Load { flow, feed: min(feed + 1, max_feed) }, limit)
+  }
 }

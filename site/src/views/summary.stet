@@ -2,7 +2,7 @@
 import icons { Icon }
 import ../rules/batch { Forecast }
 import ../rules/capacity { Verdict }
-import ../rules/design { max_feed, max_fish }
+import ../rules/design { max_fish }
 import ../rules/limits { room_for }
 import ../state
 import ./numbers { decimal, kilograms, to_the_gram }
@@ -45,7 +45,7 @@ view Feeding() {
   amount = if is_just_over { to_the_gram(eaten) } else { kilograms(eaten) }
   fed = "Your fish eat {amount} a day."
 
-  if state.feed_limit is some(cap) and cap.feed < max_feed {
+  if state.feed_limit is some(cap) {
     <Figure id="feed-cap" title="Feed cap" amount="{kilograms(cap.feed)} a day" note={fed}/>
     <Figure
       id="culprit"
