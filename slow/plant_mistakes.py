@@ -102,22 +102,22 @@ MISTAKES = [
     ("bacteria don't breathe", "rules/water.stet",
      "change: -breathed }", "change: -breathed / 100 }",
      proof("bacteria_count_in_full", "filter_follows_ammonia")),
-    ("Set levels may cost fish", "rules/editing.stet",
+    ("Set levels may cost fish", "rules/leveling.stet",
      "(capacity(found) else 0) < (capacity(design) else 0)",
      "(capacity(found) else 0) + 1 < (capacity(design) else 0)",
-     proof("releveled")),
+     proof("find_levels_no_worse")),
     ("fitted levels don't hold the pumps back", "rules/fitting.stet",
      "if at == brake {", "if at == brake + count {",
-     test("rules/editing.tests", "pump")),
+     test("rules/leveling.tests", "pump")),
     ("a suspect is blamed untried", "rules/bottleneck.stet",
      "profile.circulates() and limit.is_met(", "not profile.circulates() or true or limit.is_met(",
      test("rules/bottleneck.tests", "awkward farm")),
     ("no suspect is ever blamed", "rules/bottleneck.stet",
      "profile.circulates() and limit.is_met(", "profile.circulates() and false and limit.is_met(",
      test("rules/bottleneck.tests", "awkward farm")),
-    ("a new pump's falls are rounded", "rules/editing.stet",
-     "match leveled(design, least_flow: before.pumped_flow)", "match leveled(design)",
-     test("rules/editing.tests", "never lowers the flow")),
+    ("a new pump's falls are rounded", "rules/leveling.stet",
+     "match find_levels(design, least_flow: before.pumped_flow)", "match find_levels(design)",
+     test("rules/leveling.tests", "never lowers the flow")),
     ("a field writes to the wrong limit", "views/forms.stet",
      "it.limits.solids = value", "it.limits.nitrate = value",
      test("parts.tests", "each label is on")),
@@ -162,10 +162,10 @@ MISTAKES = [
      test("rules/bottleneck.tests", "isn't starved")),
     ("switched off, a pump is leveled as if it lifted", "rules/leveling.stet",
      "if design.parts[at].is_pumping()", "if design.parts[at].model.kind == :pump",
-     test("rules/editing.tests", "are leveled like")),
+     test("rules/leveling.tests", "are leveled like")),
     ("switched off, a stage sets the levels again", "state.stet",
      "change(it => switch_stage(edit it, at, is_on))",
-     "change(it => { switch_stage(edit it, at, is_on); it = releveled(it) else it })",
+     "change(it => { switch_stage(edit it, at, is_on); it = find_levels_no_worse(it) else it })",
      test("switches.tests", "even if others")),
     ("a chart is shaded at its bound", "report/growth_chart.stet",
      "amount > most", "amount >= most",
@@ -173,10 +173,10 @@ MISTAKES = [
 
     ("even falls may give 94% of the flow", "rules/leveling.stet",
      "const least_percent = 95", "const least_percent = 94",
-     proof("leveled")),
+     proof("find_levels")),
     ("fitted levels keep out of the ground", "rules/fitting.stet",
      "- rises[at], -max_height)", "- rises[at], 0)",
-     proof("room_at")),
+     proof("heights_for")),
     ("a refused entry leaves without a word", "views/field.stet",
      'on_exit(() => hand_over_refusal("still"))', "on_exit(() => @refused = none)",
      test("refusals.tests", "a refused limit")),

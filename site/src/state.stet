@@ -6,9 +6,10 @@ import ./rules/batch { Forecast, forecast }
 import ./rules/bottleneck { bottleneck }
 import ./rules/capacity { capacity, load_on, verdict }
 import ./rules/design { Design, Plan }
-import ./rules/editing { add_part, releveled, set_units, swap_model, switch_stage }
+import ./rules/editing { add_part, set_units, swap_model, switch_stage }
 import ./rules/growth { NoPlan }
 import ./rules/history { History }
+import ./rules/leveling { find_levels_no_worse }
 import ./rules/parts { Model, Part, Units, WaterLevel, sample_figures }
 import ./rules/samples { Sample }
 import ./rules/treatment { Reading }
@@ -158,7 +159,7 @@ pub fn set_levels() {
     return
   }
 
-  match releveled(@saved.value) {
+  match find_levels_no_worse(@saved.value) {
     none => notices.show(
       "No levels were found that work. Try a stronger pump or wider pipes.",
       kind: :warning,

@@ -1,11 +1,11 @@
 // Finds which limit and which part stand in the way of more feed.
 import ./capacity { load_on }
 import ./design { Design, Feed, max_feed, station_of }
-import ./editing { enlarge, level_if_stopped }
 import ./feeding { cap_is_exact, feed_allowed, feed_cap }
 import ./hydraulics { max_bore, reach }
+import ./leveling { mend_for_any_flow, mend_for_former_flow }
 import ./limits { Limit }
-import ./parts { Kind }
+import ./parts { DailyRating, Hundredths, Kind, Tenths, UnitFlow, Units }
 import ./settling { settle }
 import ./treatment { ceiling }
 import ./water { Load, Substance, steps_for }
@@ -129,13 +129,33 @@ fn is_borne_out(take design: Design, cause: Cause, limit: Limit, feed: Feed) -> 
     :all_pumps => for at in design.switched_on(:pump) { enlarge(edit design, at) }
     :narrow_pipes => {
       design.pipework.bore = min(design.pipework.bore * 2, max_bore)
-      level_if_stopped(edit design)
+      mend_for_any_flow(edit design)
     }
     :off(_) | :missing(_) | :starved(_) | :ineffective(_) => return false
   }
 
   profile = design.profile()
   profile.circulates() and limit.is_met(design, Load { flow: profile.pumped_flow, feed })
+}
+
+// Tries a stage with one more unit. If it's full, its units grow by that much between them.
+fn enlarge(edit design: Design, at: Size) {
+  require at < design.parts.size
+
+  before = design.profile()
+  var part = copy design.parts[at]
+  if Units.of(part.units + 1) is some(units) {
+    part.units = units
+  } else {
+    // A figure that's near the most that can be entered stays as it is.
+    (flow, rating) = (part.figures.flow, part.figures.rating)
+    part.figures.flow = UnitFlow.of(flow + Tenths.units(flow.units.ceil_div(part.units))) else flow
+    part.figures.rating =
+      DailyRating.of(rating + Hundredths.units(rating.units.ceil_div(part.units))) else rating
+  }
+
+  design.parts[at] = part
+  mend_for_former_flow(edit design, before)
 }
 
 fn weakest_pump(design: Design) -> Size {

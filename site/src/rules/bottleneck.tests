@@ -4,9 +4,9 @@ import ./editing { set_units }
 import ./farms { Farm, awkward_farm, switched_farm }
 import ./fitting { fitted }
 import ./hydraulics { Pipework }
-import ./leveling { leveled }
+import ./leveling { find_levels }
 import ./limits { room_for }
-import ./parts { Figures, Hundredths, Part, Tenths }
+import ./parts { Figures, Part }
 import ./samples { Sample }
 
 fn bottleneck_of(design: Design) -> Bottleneck { bottleneck(design) else panic("there's no cap") }
@@ -51,7 +51,7 @@ test "the first stage that's off is blamed, but only for a substance that it wou
     design.parts.insert(2, Part { ..Part(id, :bow_screen, 0), is_on: false })
   }
 
-  design = leveled(design) else panic("the hall can be leveled")
+  design = find_levels(design) else panic("the hall can be leveled")
   expect bottleneck_of(design).cause == :bypassed(7)
   design.limits.solids = 5
   expect bottleneck_of(design).cause == :off(2)
@@ -82,7 +82,7 @@ test "a filter that's off isn't starved, and pumps that are off aren't too slow"
   design.parts.insert(4, Part { ..Part(9, :fixed_bed, 0), is_on: false })
   design.parts.insert(4, Part(8, :air_basin, 0))
   design.limits.filter_oxygen = 30
-  design = leveled(design) else panic("the hall can be leveled")
+  design = find_levels(design) else panic("the hall can be leveled")
   expect bottleneck_of(design).cause == :starved(3)
 }
 
@@ -106,14 +106,14 @@ test "a filter that works isn't excused by one that doesn't" {
   design.parts[3].units = 1
   design.parts.insert(3, Part(9, :fixed_bed, 0))
   design.parts[3].figures.rating = 0
-  design = leveled(design) else panic("the hall can be leveled")
+  design = find_levels(design) else panic("the hall can be leveled")
   expect bottleneck_of(design).cause == :flat_out(4)
 }
 
 test "the pipes are blamed once they're too narrow for another pump to help" {
   var design = Sample.broodstock.design()
   design.pipework.bore = 200
-  design = leveled(design) else panic("the raceways can be leveled")
+  design = find_levels(design) else panic("the raceways can be leveled")
   expect bottleneck_of(design).cause == :too_slow(3)
   set_units(edit design, 3, 3)
   expect bottleneck_of(design).cause == :narrow_pipes
@@ -125,13 +125,13 @@ test "a little more flow can help when a lot more would bypass the cones" {
   design.parts[5].units = 4
   design.pipework = Pipework { bore: 165, loss_factor: 1.4 }
   design.limits.filter_oxygen = 14
-  design = leveled(design) else panic("the hall can be leveled")
+  design = find_levels(design) else panic("the hall can be leveled")
   Bottleneck { feed, limit, cause } = bottleneck_of(design)
   expect (limit, cause) == (Limit.filter_oxygen, Cause.narrow_pipes)
 
   design.pipework.bore = 330
   expect cap_of(design, limit) > feed
-  expect cap_of(leveled(design) else design, limit) < feed
+  expect cap_of(find_levels(design) else design, limit) < feed
 }
 
 test "two sets of pumps that give the same flow share the blame" {
@@ -221,7 +221,7 @@ fn check_blame(take design: Design) {
       if cause == :narrow_pipes {
         var wider = copy design
         wider.pipework.bore *= 2
-        if not wider.profile().circulates() { wider = leveled(wider) else wider }
+        if not wider.profile().circulates() { wider = find_levels(wider) else wider }
         expect cap_of(wider, limit) > feed
       }
     }

@@ -2,7 +2,7 @@
 import random { Rng }
 import ./design { Biology, Design, Limits, Stock, max_parts, station_of }
 import ./hydraulics { LossFactor, Pipework }
-import ./leveling { level_at, leveled }
+import ./leveling { find_levels, level_at }
 import ./parts { Hundredths, Kind, Model, Part, Tenths }
 
 pub type Few = Int where 1 <= it <= 6
@@ -58,7 +58,7 @@ pub fn Farm.design(self) -> Design {
 pub fn awkward_farm(seed: Int) -> Design {
   var rng = random.new(seed)
   loop {
-    if leveled(draw_design(edit rng)) is some(design) { return design }
+    if find_levels(draw_design(edit rng)) is some(design) { return design }
   }
 }
 
@@ -71,7 +71,7 @@ pub fn switched_farm(seed: Int) -> Design {
       design.parts[rng.between(1, design.parts.size - 1)].is_on = false
     }
 
-    if leveled(design) is some(running) { return running }
+    if find_levels(design) is some(running) { return running }
   }
 }
 

@@ -8,7 +8,7 @@ import ./search { last_passing }
 part proofs/fitting
 
 // What the levels have to be for the loop to carry one flow.
-data Room {
+data Heights {
   // How far above each part's water the next one's may be. Without a pump, that's negative.
   rises: List<Int>,
   // The lowest that each part can be, if the water is still to get from there to the tanks.
@@ -41,14 +41,14 @@ pub fn fitted(design: Design) -> Design? {
   flow: Flow = last_passing(
     1,
     max_flow,
-    it => Flow.of(it) is some(tried) and room_at(design, tried) is not none,
+    it => Flow.of(it) is some(tried) and heights_for(design, tried) is not none,
   )
-  room = try room_at(design, flow)
+  heights = try heights_for(design, flow)
 
   // The pipes back up unless some pump is held to this flow, by having to lift all that it can.
   // The weakest needs the least height for that.
-  for brake in design.switched_on(:pump).sorted_by(at => room.rises[at]) {
-    attempt = placed(copy design, room, brake)
+  for brake in design.switched_on(:pump).sorted_by(at => heights.rises[at]) {
+    attempt = placed(copy design, heights, brake)
     profile = attempt.profile()
     if profile.circulates() and profile.pumped_flow >= flow { return attempt }
   }
@@ -56,7 +56,7 @@ pub fn fitted(design: Design) -> Design? {
   none
 }
 
-fn room_at(design: Design, flow: Flow) -> Room? {
+fn heights_for(design: Design, flow: Flow) -> Heights? {
   require flow >= 1
   claim if result is none {
     every other: Design { not reaches(other, design, flow) }
@@ -86,7 +86,7 @@ fn room_at(design: Design, flow: Flow) -> Room? {
     if lowest[at] > max_height { return none }
   }
 
-  if lowest[0] > tanks { none } else { Room { rises, lowest } }
+  if lowest[0] > tanks { none } else { Heights { rises, lowest } }
 }
 
 // How far above this part's water the next one's may be, or none if its pumps can't give the flow.
@@ -98,21 +98,21 @@ fn most_rise(design: Design, at: Size, flow: Flow) -> Int? {
   lift - design.pipework.friction(flow) - station_of(next).head
 }
 
-// The pumps at `brake` lift as far as there's room for, and any others only as far as is needed.
-fn placed(take design: Design, room: Room, brake: Size) -> Design {
+// The pumps at `brake` lift as far as they can, and any others only as far as is needed.
+fn placed(take design: Design, heights: Heights, brake: Size) -> Design {
   claim differ_only_in_levels(result, old design)
 
   count = design.parts.size
   for at in 1..count {
     before = design.parts[at - 1]
-    var level = before.level.units + room.rises[at - 1]
+    var level = before.level.units + heights.rises[at - 1]
     if before.is_pumping() and at - 1 != brake { level = min(level, before.level.units) }
     if at == brake {
       highest_next = if at + 1 == count { design.parts[0].level.units } else { max_height }
-      level = min(level, highest_next - room.rises[at])
+      level = min(level, highest_next - heights.rises[at])
     }
 
-    design.parts[at].level = Hundredths.units(level.clamp(room.lowest[at], max_height))
+    design.parts[at].level = Hundredths.units(level.clamp(heights.lowest[at], max_height))
   }
 
   design

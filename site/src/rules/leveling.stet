@@ -1,11 +1,20 @@
-// Sets the parts at heights that let the water fall, with little to spare.
-import ./design { Design, station_of }
+// Chooses the parts' heights, both when Set levels is pressed and when a change stops the water.
+// fitting.stet finds the levels for the most flow, and even falls are used if they come close.
+import ./capacity { capacity, capacity_is_exact }
+import ./design { Design, FishCount, station_of }
 import ./fitting { differ_only_in_levels, fitted }
-import ./hydraulics { Flow }
+import ./hydraulics { Flow, Profile }
+import ./limits { is_safe }
 import ./parts { WaterLevel }
 
 // The share of the most flow that even falls have to give.
 const least_percent = 95
+
+// The even falls that are tried, in centimeters. They're meant to be easy to build, and a fall
+// under 10 cm leaves little room for error, while one of 3 m takes a whole story. Neither limits
+// the loop, since fitted levels can have any fall.
+const gentlest_fall = 10
+const steepest_fall = 300
 
 // Whether `found` is the design at levels that give at least 95% of the flow that any levels could.
 pub spec fn is_well_leveled(found: Design, design: Design) -> Bool {
@@ -15,9 +24,55 @@ pub spec fn is_well_leveled(found: Design, design: Design) -> Bool {
   }
 }
 
+// What Set levels does. A loop that runs is given back as it is, if new levels would cost it flow
+// or fish. So this only gives none if the loop is stopped, and no levels were found for it.
+pub fn find_levels_no_worse(design: Design) -> Design? {
+  claim if result is some(found) { found.profile().circulates() }
+  claim if result is some(found) { identical(found, design) or is_well_leveled(found, design) }
+
+  // A loop that runs loses no flow, and can still hold any stock that it could before.
+  claim if design.profile().circulates() {
+    result is some(found)
+      and found.profile().pumped_flow >= design.profile().pumped_flow
+      and every fish: FishCount { not is_safe(design, fish) or is_safe(found, fish) }
+  }
+
+  before = design.profile()
+  if not before.circulates() { return find_levels(design) }
+  found = find_levels(design, least_flow: before.pumped_flow) else return design
+
+  // More flow can mean fewer fish, since air strips extra oxygen out on each pass.
+  if (capacity(found) else 0) < (capacity(design) else 0) { return design }
+  prove every fish: FishCount { not is_safe(design, fish) or is_safe(found, fish) } by {
+    // In each loop, the safe stocks are just those up to its capacity.
+    capacity_is_exact(design, fish)
+    capacity_is_exact(found, fish)
+  }
+
+  found
+}
+
+// Leaves a loop that runs alone, and gives one that's stopped any levels that will start it.
+pub fn mend_for_any_flow(edit design: Design) {
+  claim identical(design, old design) or is_well_leveled(design, old design)
+
+  if not design.profile().circulates() and find_levels(design) is some(mended) { design = mended }
+}
+
+// If a change has stopped a loop that ran, this looks first for levels with the flow that it had.
+pub fn mend_for_former_flow(edit design: Design, before: Profile) {
+  claim identical(design, old design) or is_well_leveled(design, old design)
+
+  if not before.circulates() or design.profile().circulates() { return }
+  match find_levels(design, least_flow: before.pumped_flow) {
+    some(mended) => design = mended
+    none => mend_for_any_flow(edit design)
+  }
+}
+
 // Gives the same design at levels where it runs with at least this flow, or none if none were
 // found. The tanks stay put.
-pub fn leveled(design: Design, least_flow: Flow = 1) -> Design? {
+pub fn find_levels(design: Design, least_flow: Flow = 1) -> Design? {
   claim if result is some(found) {
     found.profile().circulates() and found.profile().pumped_flow >= least_flow
   }
@@ -48,7 +103,7 @@ fn evenly_leveled(design: Design, step: Int) -> Design? {
 
   // Friction depends on the flow, which depends on the levels. So try steeper pipes until one
   // works.
-  for fall in 10..=300 by step {
+  for fall in gentlest_fall..=steepest_fall by step {
     if stepped_down(copy design, fall) is some(attempt) and attempt.profile().circulates() {
       return attempt
     }

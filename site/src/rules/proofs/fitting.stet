@@ -1,4 +1,4 @@
-// Why no levels can carry a flow that there's no room for.
+// Why no levels can carry a flow that has no heights.
 part of fitting
 
 // Whether `other` is the design at levels where it runs with at least this flow.
@@ -30,7 +30,7 @@ proof fn none_rises_more(design: Design, flow: Flow, at: Size) {
   }
 }
 
-// A pipe that carries one flow has room for any smaller one.
+// A pipe that carries one flow can carry any smaller one.
 proof fn rises_no_more(other: Design, design: Design, flow: Flow, at: Size) {
   require flow >= 1 and at < design.parts.size and reaches(other, design, flow)
   claim rises_within(other, at, most_rise(design, at, flow))
