@@ -1,10 +1,9 @@
-import json
 import test_tabs { css, open_tab }
 import ./rules/design { Biology, Stock }
 import ./rules/hydraulics { Pipework }
 import ./rules/parts { Figures }
 import ./rules/samples { Sample }
-import ./steps { enter, headlines, remove_part, status }
+import ./steps { enter, headlines, open_loop, remove_part, status }
 
 with test_tabs
 
@@ -100,8 +99,7 @@ test "the page answers for the largest and smallest figures that it accepts" {
   for at in 0..design.parts.size { design.parts[at].figures = figures }
 
   design.parts[4].figures.head = 100
-  tab = open_tab("/")
-  tab.store(:local, "design", json.encode(design))
+  tab = open_loop(design)
   expect headlines(tab).size == 4 and not ["177.3 m³/h", "Stopped"].has(headlines(tab)[3])
   expect tab.count(css(".stage")) == 6 and tab.count(css("tbody tr")) == 6
 }

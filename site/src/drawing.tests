@@ -1,5 +1,5 @@
 import test_tabs { BrowserTab, css, open_blank_tab, open_tab, wait }
-import ./steps { drawn_levels, enter, headlines }
+import ./steps { drawn_levels, enter, headlines, open_window }
 
 with test_tabs
 
@@ -102,16 +102,8 @@ test "a tap selects a part, but a finger that scrolls past doesn't" {
   expect tab.texts(css(".stage.selected .name")) == ["Drum screen"]
 }
 
-fn open_phone(width: Int) -> BrowserTab {
-  tab = open_blank_tab()
-  tab.add_touch_screen()
-  tab.resize(width, 900)
-  tab.visit("/")
-  tab
-}
-
 test "on a phone, the picture opens at the tanks, at its full height and large enough to read" {
-  tab = open_phone(each(320, 390, 740))
+  tab = open_window(each(320, 390, 740), is_touch: true)
   (picture, frame) = (tab.bounding_box(css("#side-view")), tab.bounding_box(css(".zoomable-frame")))
 
   // The smallest words are 11 units high, of the 1,040 that it's wide.
@@ -121,7 +113,7 @@ test "on a phone, the picture opens at the tanks, at its full height and large e
 }
 
 test "on a phone, a finger drags the picture along, and a button shows all of it" {
-  tab = open_phone(390)
+  tab = open_window(390, is_touch: true)
   frame = css(".zoomable-frame")
   tab.finger_down(frame, 330.0, 100.0)
   for x in [300.0, 200.0, 30.0] { tab.finger_move(frame, x, 100.0) }
@@ -134,18 +126,11 @@ test "on a phone, a finger drags the picture along, and a button shows all of it
 }
 
 test "the whole picture shows again in a wide window" {
-  tab = open_phone(390)
+  tab = open_window(390, is_touch: true)
   tab.resize(1300, 900)
   wait(1s)
   (picture, frame) = (tab.bounding_box(css("#side-view")), tab.bounding_box(css(".zoomable-frame")))
   expect (picture.width - frame.width).abs() < 1.0 and (picture.height - frame.height).abs() < 1.0
-}
-
-fn open_window(width: Int) -> BrowserTab {
-  tab = open_blank_tab()
-  tab.resize(width, 900)
-  tab.visit("/")
-  tab
 }
 
 // Presses the mouse in the middle of a part's column, and drags it by this many pixels.

@@ -1,7 +1,7 @@
 // The Growth tab. Unless a test says otherwise, it's the grow-out hall, whose plan is to harvest at
 // 8 kg with a conversion of 1.5.
 import test_tabs { BrowserTab, css, open_tab }
-import ./steps { add_feed_row, enter, headlines, open_sample, status }
+import ./steps { add_feed_row, enter, headlines, open_sample, rows, status }
 
 with test_tabs
 
@@ -161,14 +161,9 @@ test "each way to have no plan has its own reason" {
   expect harvest(tab).is_empty() and warning(tab).is_empty()
 }
 
-fn rows(tab: BrowserTab, table: Str) -> List<Text> {
-  cells = tab.texts(css(".{table} tbody td"))
-  cells.chunks(tab.count(css(".{table} thead th"))).map(row => row.join(" | "))
-}
-
 test "the table has every 30th day and the harvest" {
   tab = open_growth()
-  expect rows(tab, "months") == [
+  expect rows(tab, within: ".months") == [
     "Day 0 | 1,200 | 5.000 kg | 60.000 kg | 50.0 kg/m³ | Safe",
     "Day 30 | 1,200 | 6.103 kg | 73.236 kg | 61.0 kg/m³ | Fails",
     "Day 60 | 1,200 | 7.450 kg | 89.400 kg | 74.5 kg/m³ | Fails",
@@ -176,7 +171,7 @@ test "the table has every 30th day and the harvest" {
   ]
 
   enter(tab, "Harvest weight kg", "7.45")
-  expect rows(tab, "months").map(row => row.cut('|').0.trim())
+  expect rows(tab, within: ".months").map(row => row.cut('|').0.trim())
     == ["Day 0", "Day 30", "Day 60, harvest"]
 }
 
@@ -184,9 +179,10 @@ test "each thinning that takes fish is listed" {
   tab = open_growth()
   enter(tab, "Losses every 30 days %", "2")
   enter(tab, "Thin every days", "30")
-  expect rows(tab, "thinnings")
+  expect rows(tab, within: ".thinnings")
     == ["0 | 182 | 5.000 kg", "30 | 164 | 6.103 kg", "60 | 47 | 7.450 kg"]
-  expect rows(tab, "months")[1] == "Day 30 | 834 | 6.103 kg | 50.900 kg | 42.4 kg/m³ | Safe"
+  expect rows(tab, within: ".months")[1]
+    == "Day 30 | 834 | 6.103 kg | 50.900 kg | 42.4 kg/m³ | Safe"
   expect harvest(tab)[1..] == [
     "771 fish and 6,168 kg, after 4,021.993 kg of feed.",
     "On the way, 36 lost and 393 thinned.",
@@ -194,7 +190,7 @@ test "each thinning that takes fish is listed" {
   expect first_failure(tab)[0] == "None" and largest_batch(tab) == "802 fish"
 
   enter(tab, "Number of fish", "830")
-  expect rows(tab, "thinnings") == ["60 | 27 | 7.450 kg"]
+  expect rows(tab, within: ".thinnings") == ["60 | 27 | 7.450 kg"]
   enter(tab, "Number of fish", "802")
   expect tab.is_visible("No thinning takes any fish.")
 }
@@ -203,9 +199,10 @@ test "a ten-year plan's rows can all be reached" {
   tab = open_growth()
   enter(tab, "Daily feed, by body weight %", "0.02")
   enter(tab, "Harvest weight kg", "8.1")
-  expect harvest(tab)[0] == "Day 3,616" and rows(tab, "months").size == 25
+  expect harvest(tab)[0] == "Day 3,616" and rows(tab, within: ".months").size == 25
   tab.click("Page 5")
-  expect rows(tab, "months").last()?.starts_with("Day 3,616, harvest | 1,200 | 8.100 kg") == true
+  expect rows(tab, within: ".months").last()?.starts_with("Day 3,616, harvest | 1,200 | 8.100 kg")
+    == true
 }
 
 test "the chart draws each day's feed and density against their limits" {
@@ -328,5 +325,6 @@ test "the tab answers for the longest and heaviest plan that it accepts" {
 
   // The tanks hold 9,600 kg.
   expect harvest(tab)[1].starts_with("48 fish and 9,600 kg") and first_failure(tab)[0] == "None"
-  expect rows(tab, "thinnings")[0] == "0 | 904,000 | 0.100 kg" and rows(tab, "thinnings").size == 25
+  expect rows(tab, within: ".thinnings")[0] == "0 | 904,000 | 0.100 kg"
+    and rows(tab, within: ".thinnings").size == 25
 }

@@ -1,35 +1,28 @@
 // The levels that the page chooses, and the flow that they give.
-import codec
-import json
 import test_tabs { BrowserTab, open_tab }
+import ./rules/design { Design }
 import ./rules/parts { Part, WaterLevel }
 import ./rules/samples { Sample }
-import ./steps { add_part, drawn_levels, enter, headlines, open_sample, remove_part, status }
+import ./steps {
+  add_part, drawn_levels, enter, headlines, number_in, open_loop, open_sample, remove_part, status,
+}
 
 with test_tabs
 
 const good = "The loop settles within every limit"
 
-fn number_before_unit(text: Str) -> F64 {
-  text.cut(' ').0.replace(",", "").to_float() else panic("there's no number")
-}
+fn fish(tab: BrowserTab) -> F64 { number_in(headlines(tab)[0]) }
 
-fn fish(tab: BrowserTab) -> F64 { number_before_unit(headlines(tab)[0]) }
-
-fn flow(tab: BrowserTab) -> F64 { number_before_unit(headlines(tab)[3]) }
+fn flow(tab: BrowserTab) -> F64 { number_in(headlines(tab)[3]) }
 
 // The caviar raceways with a fixed bed and a trickling tower, at these levels after the tanks.
-fn open_eight_stages(levels: [WaterLevel], is_link: Bool) -> BrowserTab {
+fn eight_stages(levels: [WaterLevel]) -> Design {
   var design = Sample.broodstock.design()
   design.parts.insert(5, Part(6, :trickling_tower, 0))
   design.parts.insert(3, Part(7, :fixed_bed, 0))
   for at, level in levels { design.parts[at + 1].level = level }
 
-  if is_link { return open_tab("/#{codec.base64_url(json.encode(design))}") }
-  tab = open_tab("/")
-  tab.store(:local, "design", json.encode(design))
-  tab.reload()
-  tab
+  design
 }
 
 test "a tower and a fixed bed leave the raceways nearly all the flow that they could have" {
@@ -41,12 +34,12 @@ test "a tower and a fixed bed leave the raceways nearly all the flow that they c
   expect 145.7 <= flow(tab) <= 153.3 and fish(tab) >= 431.0
   expect status(tab) == [good] and drawn_levels(tab)[0] == "4 at 1.10 m"
 
-  best = open_eight_stages([0.87, 0.84, 0.51, 0.48, 3.86, 1.83, 1.2], false)
+  best = open_loop(eight_stages([0.87, 0.84, 0.51, 0.48, 3.86, 1.83, 1.2]))
   expect flow(best) == 153.3 and fish(best) == 451.0
 }
 
 test "poor levels open as they were saved, until Set levels mends them in one step" {
-  tab = open_eight_stages([0.8, 0.7, 0.3, 0.2, 4.05, 1.95, 1.25], each(false, true))
+  tab = open_loop(eight_stages([0.8, 0.7, 0.3, 0.2, 4.05, 1.95, 1.25]), is_link: each(false, true))
   expect flow(tab) == 44.0 and fish(tab) == 142.0
   tab.click("Set levels")
   expect flow(tab) >= 145.7 and status(tab) == [good]

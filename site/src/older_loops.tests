@@ -1,10 +1,9 @@
 // Loops and links from before weights went to the gram, and before there were plans or switches.
-import codec
 import json
-import test_tabs { BrowserTab, open_tab }
+import test_tabs
 import ./rules/design { Design }
 import ./rules/samples { Sample }
-import ./steps { drawn_parts, enter, headlines, open_sample }
+import ./steps { drawn_parts, enter, headlines, open_copied_link, open_sample, open_written }
 
 // The grow-out hall, just as that page wrote it once the line breaks are taken out.
 const old_hall_lines = [
@@ -34,23 +33,18 @@ const old_hall_lines = [
 
 fn old_hall() -> Text { old_hall_lines.join("") }
 
-fn open_old(written: Str, is_link: Bool) -> BrowserTab {
-  if is_link { return open_tab("/#{codec.base64_url(written)}") }
-  tab = open_tab("/")
-  tab.store(:local, "design", written)
-  tab.reload()
-  tab
-}
-
 test "an older loop or link opens with the same answers" with test_tabs {
-  tab = open_old(old_hall().replace(`"weight":5.00`, `"weight":4.57`), each(false, true))
+  tab = open_written(
+    old_hall().replace(`"weight":5.00`, `"weight":4.57`),
+    is_link: each(false, true),
+  )
   tab.click("Stock")
   expect tab.value("Weight of each kg") == "4.570" and tab.value("Harvest weight kg") == ""
   expect headlines(tab) == ["1,351 fish", "61.7 kg a day", "Oxygen cone", "177.3 m³/h"]
 }
 
 test "an older grow-out hall has its 1,200 fish of 5 kg, and no plan" with test_tabs {
-  tab = open_old(old_hall(), each(false, true))
+  tab = open_written(old_hall(), is_link: each(false, true))
   tab.click("Stock")
   tab.click("Growth")
   expect tab.value("Number of fish") == "1200" and tab.value("Weight of each kg") == "5.000"
@@ -65,18 +59,16 @@ test "an older weight is read as the same weight" {
 }
 
 test "a weight to the gram is saved and shared, over an older loop" with test_tabs {
-  mine = open_old(old_hall(), false)
+  mine = open_written(old_hall())
   mine.click("Stock")
   enter(mine, "Weight of each kg", "5.169")
   mine.reload()
-  mine.click("Copy a link")
-  fragment = (mine.copied() else "").cut('#').1 else panic("the link has no design")
-  theirs = open_tab("/#{fragment}", browser: "friend")
+  theirs = open_copied_link(mine)
   expect headlines(each(mine, theirs))[0] == "1,194 fish"
 }
 
 test "an older copy of a sample is still replaced without a question" with test_tabs {
-  tab = open_old(old_hall(), false)
+  tab = open_written(old_hall())
   open_sample(tab, "Nursery")
   expect drawn_parts(tab).starts_with("Nursery tub")
 }
@@ -114,7 +106,7 @@ test "a loop or link from before there were switches has everything on" with tes
   written = old_raceways_lines.join("")
   design = json.decode<Design>(written)
   expect design.parts.all(part => part.is_on) and design == Sample.broodstock.design()
-  expect headlines(open_old(written, each(false, true)))[0] == "528 fish"
+  expect headlines(open_written(written, is_link: each(false, true)))[0] == "528 fish"
 }
 
 test "a loop whose tanks are off can't be read" {

@@ -1,10 +1,11 @@
-import json
 import test_tabs { css, open_tab }
-import ./rules/design { Biology, Design, Limits, Stock }
+import ./rules/design { Biology, Limits, Stock }
 import ./rules/hydraulics { Pipework }
 import ./rules/parts { Figures, Part, WaterLevel }
 import ./rules/samples { Sample }
-import ./steps { add_part, drawn_levels, drawn_parts, enter, headlines, open_sample, status }
+import ./steps {
+  add_part, drawn_levels, drawn_parts, enter, headlines, open_loop, open_sample, saved_loop, status,
+}
 
 with test_tabs
 
@@ -188,7 +189,7 @@ test "each label is on the figure that the rules read" {
     }
   }
 
-  expect json.try_decode<Design>(tab.stored(:local, "design") else "") == expected
+  expect saved_loop(tab) == expected
 }
 
 test "narrow pipes take the blame when another pump wouldn't help" {
@@ -214,8 +215,7 @@ test "two sets of pumps that give the same flow are both blamed" {
   var design = Sample.grow_out.design()
   design.limits.ammonia = 0.3
   design.parts.insert(4, Part(9, :high_lift_pump, -7.2, units: 2))
-  tab = open_tab("/")
-  tab.store(:local, "design", json.encode(design))
+  tab = open_loop(design)
   expect headlines(tab)[2] == "All the pumps"
   expect tab.has_text(css("#culprit"), "It takes another pump in each set to move more water.")
 }
@@ -239,8 +239,7 @@ test "setting the levels of a working loop doesn't make it fail" {
   levels: List<WaterLevel> = [1.1, 0.42, -0.06, -0.54, 2.71, 1.63]
   for at, level in levels { design.parts[at].level = level }
 
-  tab = open_tab("/")
-  tab.store(:local, "design", json.encode(design))
+  tab = open_loop(design)
   expect headlines(tab)[0] == "500 fish"
   tab.click("Set levels")
   expect status(tab) == ["The loop settles within every limit"]

@@ -1,7 +1,6 @@
-import json
 import test_tabs { BrowserTab, css, open_tab }
-import ./rules/design { Design, Plan }
-import ./steps { add_feed_row, enter }
+import ./rules/design { Plan }
+import ./steps { add_feed_row, enter, open_copied_link, saved_loop }
 
 with test_tabs
 
@@ -11,9 +10,7 @@ fn open_stock() -> BrowserTab {
   tab
 }
 
-fn saved_plan(tab: BrowserTab) -> Plan? {
-  json.try_decode<Design>(try tab.stored(:local, "design"))?.plan
-}
+fn saved_plan(tab: BrowserTab) -> Plan? { saved_loop(tab)?.plan }
 
 test "the plan's entries are saved, shared and undone" {
   mine = open_stock()
@@ -24,9 +21,7 @@ test "the plan's entries are saved, shared and undone" {
   typed = Plan { harvest_weight: 9.001, conversion: 1.25, losses: 2.5, thinning: 45 }
   expect saved_plan(mine) == typed
 
-  mine.click("Copy a link")
-  fragment = (mine.copied() else "").cut('#').1 else panic("the link has no design")
-  expect saved_plan(open_tab("/#{fragment}", browser: "friend")) == typed
+  expect saved_plan(open_copied_link(mine)) == typed
 
   mine.click("Undo")
   expect saved_plan(mine) == Plan { ..typed, thinning: none }

@@ -1,6 +1,6 @@
 // An entry that's refused is never dropped without a word.
-import test_tabs { BrowserTab, css, open_blank_tab, open_tab }
-import ./steps { add_feed_row, enter, headlines, status }
+import test_tabs { BrowserTab, css, open_tab }
+import ./steps { add_feed_row, enter, headlines, open_window, saved_text, status }
 
 with test_tabs
 
@@ -55,7 +55,7 @@ test "every field's refusal is reported once, and changes nothing" {
   tab = open_tab("/")
   tab.click("Stock")
   add_feed_row(tab, "6", "0.9")
-  saved = tab.stored(:local, "design")
+  saved = saved_text(tab)
   show_form(tab, form)
   names = tab.texts(css("aside label > span:first-child"))
   expect names.size >= 2 and names.size == tab.count(css("aside label input"))
@@ -70,7 +70,7 @@ test "every field's refusal is reported once, and changes nothing" {
     show_form(tab, form)
   }
 
-  expect notices(tab) == [] and tab.stored(:local, "design") == saved
+  expect notices(tab) == [] and saved_text(tab) == saved
 }
 
 fn show_form(tab: BrowserTab, form: Str) {
@@ -116,10 +116,7 @@ test "a refusal that's still on the screen, or has been put right, needs no noti
 test "in a narrow window, picking a part in the picture uses an entry or reports it" {
   set_time_limit(120s)
   (is_touch, typed) = (each(false, true), each("0,5", "0.5"))
-  tab = open_blank_tab()
-  if is_touch { tab.add_touch_screen() }
-  tab.resize(700, 900)
-  tab.visit("/")
+  tab = open_window(700, is_touch: is_touch)
   tab.click("Limits")
   tab.type("Most ammonia mg/L", typed)
   screen = css(".stage .name", text: "Drum screen")

@@ -1,9 +1,10 @@
-import json
 import test_tabs { css, open_tab }
 import ./rules/design { Design, Limits, WasteLimit }
 import ./rules/parts { Part }
 import ./rules/samples { Sample }
-import ./steps { enter, headlines, open_sample, remove_part, rows, status }
+import ./steps {
+  enter, headlines, number_in, open_loop, open_sample, remove_part, rows, status, store_loop,
+}
 
 with test_tabs
 
@@ -32,8 +33,7 @@ test "the headroom table has each limit, and the fish that it allows" {
 test "filter oxygen is the lowest at any filter's own outlet" {
   var design = Sample.grow_out.design()
   design.parts[1] = Part(1, :fixed_bed, 1.0)
-  tab = open_tab("/")
-  tab.store(:local, "design", json.encode(design))
+  tab = open_loop(design)
 
   // It's 6.20 once the fixed bed's bypass has mixed in, and 6.30 after the moving beds.
   expect rows(tab)[1].starts_with("Filter oxygen | 5.29 mg/L |")
@@ -125,8 +125,7 @@ test "a filter that's marked as short of oxygen shows the figure that's short" {
   var design = Sample.grow_out.design()
   design.parts[1] = Part(1, :fixed_bed, 1.0)
   design.limits.filter_oxygen = 6
-  tab = open_tab("/")
-  tab.store(:local, "design", json.encode(design))
+  tab = open_loop(design)
   expect tab.texts(css(".tint-oxygen .outside")) == ["6.20 (5.29 ✕)"]
 }
 
@@ -136,10 +135,6 @@ test "fish that eat more than the cap aren't shown as eating the same" {
   enter(tab, "Number of fish", "617")
   enter(tab, "Weight of each kg", "10.01")
   expect tab.texts(css("#feed-cap dd")) == ["61.7 kg a day", "Your fish eat 61.762 kg a day."]
-}
-
-fn number_in(text: Str) -> F64 {
-  text.words().list().filter_map(word => word.to_float()).first() else panic("there's no number")
 }
 
 // A stock passes each of these limits on its way from 1,198 fish to 1,208.
@@ -162,7 +157,7 @@ test "a reader who compares each figure with its limit gets the page's result" {
   tab = open_tab("/")
   for fish in 1198..=1208 {
     design.stock.fish = fish
-    tab.store(:local, "design", json.encode(design))
+    store_loop(tab, design)
     for row in rows(tab) {
       [_, now, bound, result, _] = row.split_text(" | ").list() else panic("there are five columns")
       (figure, limit) = (number_in(now), number_in(bound))
@@ -180,7 +175,7 @@ test "a figure that has a limit reads the same in Headroom, in Water and in the 
   tab = open_tab("/")
   for fish in 1198..=1208 {
     design.stock.fish = fish
-    tab.store(:local, "design", json.encode(design))
+    store_loop(tab, design)
     tab.click("Headroom")
     judged = tab.texts(css("tbody tr > :nth-child(2)")).map(it => it.replace(" mg/L", ""))
     tab.click("Water")
@@ -197,8 +192,7 @@ test "a figure that has a limit reads the same in Headroom, in Water and in the 
 }
 
 fn tanks_row(design: Design) -> Text {
-  tab = open_tab("/")
-  tab.store(:local, "design", json.encode(design))
+  tab = open_loop(design)
   tab.click("Water")
   rows(tab)[0]
 }

@@ -1,6 +1,8 @@
 // Switching stages off. Unless a test says otherwise, it's the grow-out hall.
 import test_tabs { BrowserTab, css, open_tab }
-import ./steps { add_part, drawn_levels, enter, headlines, open_sample, rows, status }
+import ./steps {
+  add_part, drawn_levels, enter, headlines, open_copied_link, open_sample, rows, saved_text, status,
+}
 
 with test_tabs
 
@@ -79,12 +81,12 @@ test "switching moves no levels, and switching back gives the same loop and page
   set_time_limit(120s)
   tab = open_tab("/")
   tab.click("One more round tank")
-  (saved, levels, screen) = (tab.stored(:local, "design"), drawn_levels(tab), tab.screen())
+  (saved, levels, screen) = (saved_text(tab), drawn_levels(tab), tab.screen())
   title = each("Drum screen", "Drain and refill", "Moving bed", "High-lift pump", "Oxygen cone")
   tab.click("{title} on")
   expect drawn_levels(tab) == levels and headlines(tab)[0] != "1,235 fish"
   tab.click("{title} on")
-  expect tab.stored(:local, "design") == saved and tab.screen() == screen
+  expect saved_text(tab) == saved and tab.screen() == screen
   expect headlines(tab)[0] == "1,235 fish"
 }
 
@@ -132,9 +134,7 @@ test "a switch is saved and shared, and the tanks have none" {
   expect mine.count(css("[role=switch]")) == 5 and mine.count(css(".first [role=switch]")) == 0
   mine.click("Oxygen box on")
   mine.reload()
-  mine.click("Copy a link")
-  fragment = (mine.copied() else "").cut('#').1 else panic("the link has no design")
-  tab = each(mine, open_tab("/#{fragment}", browser: "friend"))
+  tab = each(mine, open_copied_link(mine))
   expect not tab.is_checked("Oxygen box on")
   expect headlines(tab)[0] == "98 fish" and headlines(tab)[3] == "301.6 m³/h"
 }

@@ -1,5 +1,7 @@
 import test_tabs { css, open_tab, wait }
-import ./steps { add_part, drawn_parts, enter, headlines, open_sample, status }
+import ./steps {
+  add_part, drawn_parts, headlines, open_copied_link, open_sample, saved_text, status,
+}
 
 with test_tabs
 
@@ -57,7 +59,7 @@ test "the troubled loop can be rescued in three steps" {
 test "a saved loop that has no tanks gives way to the sample" {
   tab = open_tab("/")
   tab.click("One more oxygen cone")
-  tab.store(:local, "design", tab.stored(:local, "design")?.replace("round_tank", "air_basin"))
+  tab.store(:local, "design", saved_text(tab).replace("round_tank", "air_basin"))
   tab.reload()
   expect headlines(tab)[0] == "1,235 fish"
 }
@@ -77,12 +79,7 @@ test "the page says so when it can't read the saved loop" {
 test "a link opens the same loop in another browser, just once" {
   mine = open_tab("/")
   mine.click("One more oxygen cone")
-  mine.click("Copy a link")
-  link = mine.copied() else panic("nothing was copied")
-  expect link.starts_with("http")
-
-  fragment = link.cut('#').1 else panic("the link has no design")
-  theirs = open_tab("/#{fragment}", browser: "friend")
+  theirs = open_copied_link(mine)
   expect headlines(theirs)[0] == "1,760 fish"
   theirs.click("One fewer oxygen cone")
   theirs.reload()

@@ -1,14 +1,10 @@
 // A loop that's replaced can be brought back, whatever other tabs do.
-import codec
-import json
 import random
 import test_tabs { BrowserTab, css, open_tab }
 import ./rules/samples { Sample }
-import ./steps { enter, headlines, open_sample }
+import ./steps { enter, headlines, open_loop, open_sample, saved_text }
 
 with test_tabs
-
-fn link_to(sample: Sample) -> Text { "/#{codec.base64_url(json.encode(sample.design()))}" }
 
 test "a replaced loop comes back after another tab's change, and Redo restores that change" {
   first = open_tab("/")
@@ -16,7 +12,7 @@ test "a replaced loop comes back after another tab's change, and Redo restores t
   first.click("Stock")
   enter(first, "Number of fish", "1111")
   expect headlines(first)[0] == "1,760 fish"
-  second = open_tab(link_to(:broodstock))
+  second = open_loop(Sample.broodstock.design(), is_link: true)
   second.click("Replace")
   first.click("Parts")
   first.click("Drum screen on")
@@ -39,14 +35,12 @@ test "a replaced loop comes back after another tab's change, and Redo restores t
 type Move = change | undo | redo | replace
 data Turn { is_mine: Bool, move: Move }
 
-fn saved(tab: BrowserTab) -> Text { tab.stored(:local, "design") else "" }
-
 // Presses a button until it's disabled, and gives each loop that it led to.
 fn press_out(tab: BrowserTab, button: Str) -> List<Text> {
   var loops = List<Text>()
   while not tab.is_disabled(button) {
     tab.click(button)
-    loops.push(saved(tab))
+    loops.push(saved_text(tab))
   }
 
   loops
@@ -61,7 +55,7 @@ fn check_turns(turns: [Turn]) {
   var replaced = List<Text>(), is_looking_back = false
   for at, turn in opening + turns {
     tab = if turn.is_mine { mine } else { other }
-    before = saved(tab)
+    before = saved_text(tab)
     match turn.move {
       :change => enter(tab, "Number of fish", "{at + 1}")
       :undo => if not tab.is_disabled("Undo") { tab.click("Undo") }
@@ -75,16 +69,16 @@ fn check_turns(turns: [Turn]) {
       }
     }
 
-    if saved(tab) != before {
+    if saved_text(tab) != before {
       is_looking_back = turn.is_mine and turn.move is :undo | :redo
     }
   }
 
-  latest = saved(mine)
+  latest = saved_text(mine)
   var reached = press_out(mine, "Undo")
   for _ in 0..reached.size { mine.click("Redo") }
 
-  expect saved(mine) == latest
+  expect saved_text(mine) == latest
 
   // If I've already undone as far as a loop, then it's showing, or Redo leads to it.
   if is_looking_back { reached += [latest] + press_out(mine, "Redo") }
@@ -117,11 +111,11 @@ test "Redo still restores what I undid after another tab's change, which Undo th
   other.click("Drum screen on")
   mine.click("Undo")
   other.click("One more raceway")
-  theirs = saved(other)
+  theirs = saved_text(other)
   mine.click("Redo")
   expect headlines(mine)[0] == "14 fish" and mine.texts(css(".units"))[0] == "4"
   mine.click("Undo")
-  expect saved(mine) == theirs
+  expect saved_text(mine) == theirs
 }
 
 test "a replaced loop comes back even if nothing more can be saved" {
