@@ -120,7 +120,7 @@ MISTAKES = [
      test("rules/leveling.tests", "never lowers the flow")),
     ("a field writes to the wrong limit", "views/forms.stet",
      "it.limits.solids = value", "it.limits.nitrate = value",
-     test("parts.tests", "each label is on")),
+     test("fields.tests", "each label is on")),
 
     ("a plan's gain is rounded down", "rules/growth.stet",
      "(milligrams * feed_rate.units).ceil_div(plan.conversion.units * 100)",
@@ -185,13 +185,13 @@ MISTAKES = [
      proof("site/src/rules/history.stet")),
     ("Replace makes no promise", "state.stet",
      "@history.replace(design)", "@history.change(design)",
-     test("two_tabs.tests", "Redo restores that change")),
+     test("history.tests", "Redo restores that change")),
     ("a window of 900 pixels can't move a part", "drawing/side_view.stet",
      "viewport.width < narrowest_desk", "viewport.width <= narrowest_desk",
      test("drawing.tests", "from 900 pixels")),
     ("Water gives extra places for the tanks alone", "report/readings.stet",
      "all[at].after == all[at].inside", "at == 0",
-     test("report.tests", "reads the same")),
+     test("rounding.tests", "reads the same")),
 ]
 
 

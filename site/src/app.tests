@@ -1,9 +1,10 @@
+// The page as a whole. The files beside this one each test one subject.
 import test_tabs { css, open_tab }
 import ./rules/design { Biology, Stock }
 import ./rules/hydraulics { Pipework }
 import ./rules/parts { Figures }
 import ./rules/samples { Sample }
-import ./steps { enter, headlines, open_loop, remove_part, status }
+import ./steps { enter, headlines, open_loop, status }
 
 with test_tabs
 
@@ -19,68 +20,22 @@ test "the page opens on a loop that works" {
   ]
 }
 
-test "the stated capacity passes, and one more fish doesn't" {
+// This is the README's example.
+test "the first offer makes room for 1,500 fish, and the summary and Growth give one feed cap" {
   tab = open_tab("/")
   tab.click("Stock")
-  expect tab.is_visible("It could take 35 more fish.")
-  enter(tab, "Number of fish", "1235")
-  expect tab.is_visible("It's stocked to capacity.")
-  expect status(tab) == ["The loop settles within every limit"]
-  enter(tab, "Number of fish", "1236")
+  enter(tab, "Number of fish", "1,500")
   expect status(tab)
     == ["Failing: the loop settles outside your limits", "Oxygen in the tanks is under your limit."]
-}
+  expect tab.texts(css(".upgrade:first-child > *"))[..2] == ["+525 fish", "Add one oxygen cone"]
 
-test "overfeeding is reported as a loop that can't settle" {
-  tab = open_tab("/")
-  tab.click("Stock")
-  enter(tab, "Daily feed, by body weight %", "2")
-  expect status(tab) == [
-    "Failing: the loop can't settle",
-    "Oxygen runs out: the oxygen equipment can't keep up.",
-    "Ammonia in the tanks is over your limit.",
-  ]
-  expect headlines(tab)[..2] == ["617 fish", "61.7 kg a day"]
-}
-
-test "a tight density limit sets the capacity, and leaves the feed cap alone" {
-  tab = open_tab("/")
-  tab.click("Limits")
-  enter(tab, "Highest density kg/m³", "30")
-  expect headlines(tab)[..2] == ["720 fish", "61.7 kg a day"]
-  expect tab.is_visible("Set by tank space. You have 1,200.")
-  expect status(tab)[1..] == ["The tanks are more crowded than your limit."]
-}
-
-test "a limit that nothing can meet leaves no capacity" {
-  tab = open_tab("/")
-  tab.click("Limits")
-  enter(tab, "Least oxygen mg/L", "40")
-  expect headlines(tab)[..2] == ["None", "0 g a day"]
-}
-
-test "a bad entry is explained, and changes nothing" {
-  tab = open_tab("/")
-  tab.click("Stock")
-  (typed, reason) = each(
-    ("0", "must be 1 to 1000000"),
-    ("12.5", "must be a whole number"),
-    ("many", "must be a number"),
-  )
-  enter(tab, "Number of fish", typed)
-  expect tab.texts(css(".misfit")) == ["This {reason}. The page is still using 1200."]
-  expect tab.is_visible("Your fish eat 60.0 kg a day.")
-
-  enter(tab, "Number of fish", "1,200")
-  expect tab.count(css(".misfit")) == 0 and tab.value("Number of fish") == "1200"
-}
-
-test "the design is still there after a reload" {
-  tab = open_tab("/")
-  tab.click("Stock")
-  enter(tab, "Weight of each kg", "10")
-  tab.reload()
-  expect headlines(tab)[0] == "617 fish"
+  tab.click(css(".upgrade:first-child"))
+  expect status(tab) == ["The loop settles within every limit"]
+  expect headlines(tab)[..2] == ["1,760 fish", "88.0 kg a day"]
+  expect tab.is_visible("As the fish grow, day 25 is the first to fail.")
+  tab.click("Growth")
+  expect tab.is_visible("Feed cap, 88.029 kg")
+  expect tab.texts(css("#largest-batch .amount")) == ["1,100 fish"]
 }
 
 test "the page answers for the largest and smallest figures that it accepts" {
@@ -104,36 +59,21 @@ test "the page answers for the largest and smallest figures that it accepts" {
   expect tab.count(css(".stage")) == 6 and tab.count(css("tbody tr")) == 6
 }
 
-test "fish that use nothing and make no waste have no feed cap" {
+test "the page says what its model leaves out" {
   tab = open_tab("/")
-  tab.click("Stock")
-  for field in ["Oxygen used g", "Ammonia nitrogen made g", "Solids made g"] {
-    enter(tab, field, "0")
-  }
-
-  expect headlines(tab)[..3] == ["1,920 fish", "No cap", "Nothing"]
-    and tab.count(css(".cap-tag")) == 0
+  tab.click("How it works")
+  expect tab.has_text(css("dialog"), "leaves out carbon dioxide")
+  tab.click("Close")
+  expect tab.count(css("dialog")) == 0
 }
 
-test "with no screen, the drain carries off the solids until it's switched off" {
+test "the page fits a phone" {
   tab = open_tab("/")
-  remove_part(tab, "Drum screen")
-  tab.click("Drain and refill")
-  enter(tab, "New water m³/h", "50")
-  expect headlines(tab)[0] == "1,421 fish"
-  tab.click("Drain and refill on")
-  expect headlines(tab)[..3] == ["None", "0 g a day", "No screen"]
-  expect status(tab)[1..] == [
-    "Solids keep building up: there's no screen.",
-    "Nitrate keeps building up: the drain and refill is off.",
-  ]
+  tab.resize(360, 740)
+  expect not tab.overflows_horizontally(css("html"))
 }
 
-test "the page counts no higher than a million fish, so no extra unit would help" {
-  tab = open_tab("/")
-  tab.click("Stock")
-  enter(tab, "Weight of each kg", "0.001")
-  expect tab.texts(css("#capacity dd"))
-    == ["1,000,000 fish", "The page counts no higher. You have 1,200."]
-  expect tab.is_visible("No single extra unit would let this loop hold more fish.")
+test "no run of clicks and typing breaks the page" {
+  set_time_limit(120s)
+  open_tab("/").run_random_steps(80)
 }

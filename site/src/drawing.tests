@@ -1,3 +1,4 @@
+// The side view, and picking, dragging and panning in it.
 import test_tabs { BrowserTab, css, open_blank_tab, open_tab, wait }
 import ./steps { drawn_levels, enter, headlines, open_window }
 

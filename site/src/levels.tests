@@ -1,5 +1,5 @@
-// The levels that the page chooses, and the flow that they give.
-import test_tabs { BrowserTab, open_tab }
+// The levels that stop a loop, those that the page chooses, and the flow that they give.
+import test_tabs { BrowserTab, css, open_tab }
 import ./rules/design { Design }
 import ./rules/parts { Part, WaterLevel }
 import ./rules/samples { Sample }
@@ -8,8 +8,6 @@ import ./steps {
 }
 
 with test_tabs
-
-const good = "The loop settles within every limit"
 
 fn fish(tab: BrowserTab) -> F64 { number_in(headlines(tab)[0]) }
 
@@ -32,7 +30,8 @@ test "a tower and a fixed bed leave the raceways nearly all the flow that they c
   expect 174.8 <= flow(tab) <= 184.0 and fish(tab) >= 495.0
   add_part(tab, "Fixed bed")
   expect 145.7 <= flow(tab) <= 153.3 and fish(tab) >= 431.0
-  expect status(tab) == [good] and drawn_levels(tab)[0] == "4 at 1.10 m"
+  expect status(tab) == ["The loop settles within every limit"]
+    and drawn_levels(tab)[0] == "4 at 1.10 m"
 
   best = open_loop(eight_stages([0.87, 0.84, 0.51, 0.48, 3.86, 1.83, 1.2]))
   expect flow(best) == 153.3 and fish(best) == 451.0
@@ -42,7 +41,7 @@ test "poor levels open as they were saved, until Set levels mends them in one st
   tab = open_loop(eight_stages([0.8, 0.7, 0.3, 0.2, 4.05, 1.95, 1.25]), is_link: each(false, true))
   expect flow(tab) == 44.0 and fish(tab) == 142.0
   tab.click("Set levels")
-  expect flow(tab) >= 145.7 and status(tab) == [good]
+  expect flow(tab) >= 145.7 and status(tab) == ["The loop settles within every limit"]
   tab.click("Undo")
   expect flow(tab) == 44.0
 }
@@ -58,7 +57,9 @@ test "a second set of pumps is leveled for nearly all the flow too" {
   tab = open_tab("/")
   add_part(tab, "Low-lift pump")
   add_part(tab, "Oxygen cone")
-  expect 147.0 <= flow(tab) <= 154.7 and fish(tab) >= 1461.0 and status(tab) == [good]
+  expect 147.0 <= flow(tab) <= 154.7
+    and fish(tab) >= 1461.0
+    and status(tab) == ["The loop settles within every limit"]
 }
 
 test "removing a part moves no levels, until Set levels wins the flow back" {
@@ -101,4 +102,65 @@ test "no levels are found if a part would have to stand above 10 m" {
   tab.click("Mend the levels")
   expect tab.is_visible("No levels were found that work. Try a stronger pump or wider pipes.")
   expect drawn_levels(tab) == levels
+}
+
+test "a part that's set too high stops the loop until the levels are mended" {
+  tab = open_tab("/")
+  tab.click("Drum screen")
+  enter(tab, "Water level m", "1.6")
+
+  // Its inlet is at 1.80 m, which is 0.30 above the tanks, and friction takes 0.16.
+  expect status(tab) == [
+    "Failing: the water doesn't go round",
+    "Water can't run uphill from the round tank to the drum screen. It needs 0.46 m more fall.",
+  ]
+  expect headlines(tab) == ["None", "0 g a day", "No flow", "Stopped"]
+  expect tab.texts(css(".pipe.blocked")) == ["uphill"] and tab.count(css(".current")) == 0
+
+  tab.click("Mend the levels")
+  expect status(tab) == ["The loop settles within every limit"]
+  expect tab.value("Water level m") == "1.10"
+  tab.click("Set levels")
+  expect tab.is_visible("The levels are already set.")
+}
+
+test "narrow pipes back up" {
+  tab = open_tab("/")
+  tab.click("Pipes")
+  enter(tab, "Bore mm", "200")
+  expect tab.texts(css(".pipe.blocked")) == ["backs up", "backs up", "backs up"]
+}
+
+test "a low-lift pump can't feed a cone" {
+  tab = open_tab("/")
+  tab.click("High-lift pump")
+  tab.type("Type", "Low-lift pump")
+  expect status(tab)[1..] == ["The low-lift pump can't lift water 7.10 m to the oxygen cone."]
+  tab.click(each("Set levels", "Mend the levels"))
+  expect tab.is_visible("No levels were found that work. Try a stronger pump or wider pipes.")
+}
+
+test "setting the levels of a working loop doesn't make it fail" {
+  var design = Sample.broodstock.design()
+  design.pipework.bore = 200
+  design.stock.fish = 480
+  design.parts[3].units = 4
+  levels: List<WaterLevel> = [1.1, 0.42, -0.06, -0.54, 2.71, 1.63]
+  for at, level in levels { design.parts[at].level = level }
+
+  tab = open_loop(design)
+  expect headlines(tab)[0] == "500 fish"
+  tab.click("Set levels")
+  expect status(tab) == ["The loop settles within every limit"]
+  expect headlines(tab)[0] == "500 fish" and tab.is_visible("The levels are already set.")
+}
+
+test "levels are mended when it's a second set of pumps that's misplaced" {
+  tab = open_tab("/")
+  add_part(tab, "Low-lift pump")
+  tab.click("High-lift pump")
+  enter(tab, "Water level m", each("5", "-9.9"))
+  expect status(tab)[0] == "Failing: the water doesn't go round"
+  tab.click("Mend the levels")
+  expect status(tab) == ["The loop settles within every limit"]
 }

@@ -1,3 +1,4 @@
+// The growth plan's entries under Stock.
 import test_tabs { BrowserTab, css, open_tab }
 import ./rules/design { Plan }
 import ./steps { add_feed_row, enter, open_copied_link, saved_loop }

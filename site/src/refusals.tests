@@ -13,6 +13,22 @@ fn refusal(name: Str, figure: Str) -> Text {
   "{name} must use a point for decimals. The page is still using {figure}."
 }
 
+test "a bad entry is explained, and changes nothing" {
+  tab = open_tab("/")
+  tab.click("Stock")
+  (typed, reason) = each(
+    ("0", "must be 1 to 1000000"),
+    ("12.5", "must be a whole number"),
+    ("many", "must be a number"),
+  )
+  enter(tab, "Number of fish", typed)
+  expect tab.texts(css(".misfit")) == ["This {reason}. The page is still using 1200."]
+  expect tab.is_visible("Your fish eat 60.0 kg a day.")
+
+  enter(tab, "Number of fish", "1,200")
+  expect tab.count(css(".misfit")) == 0 and tab.value("Number of fish") == "1200"
+}
+
 test "a refused limit is reported when the next click leaves its form" {
   tab = open_tab("/")
   tab.click("Limits")

@@ -1,10 +1,8 @@
+// The tables under the picture, apart from Growth.
 import test_tabs { css, open_tab }
-import ./rules/design { Design, Limits, WasteLimit }
 import ./rules/parts { Part }
 import ./rules/samples { Sample }
-import ./steps {
-  enter, headlines, number_in, open_loop, open_sample, remove_part, rows, status, store_loop,
-}
+import ./steps { enter, headlines, open_loop, open_sample, remove_part, rows }
 
 with test_tabs
 
@@ -39,6 +37,19 @@ test "filter oxygen is the lowest at any filter's own outlet" {
   expect rows(tab)[1].starts_with("Filter oxygen | 5.29 mg/L |")
 }
 
+test "with no filter, the limit on filter oxygen is met unless the oxygen runs out" {
+  tab = open_tab("/")
+  remove_part(tab, "Moving bed")
+  expect headlines(tab)[0] == "24 fish" and headlines(tab)[2] == "No bacterial filter"
+  expect tab.has_text(css("#culprit"), "Add that part to feed more.")
+  expect rows(tab)[1].starts_with("Filter oxygen | No filter | ≥ 3.00 | Met")
+
+  open_sample(tab, "Nursery")
+  tab.click("Replace")
+  remove_part(tab, "Trickling tower")
+  expect rows(tab)[1].starts_with("Filter oxygen | Unsettled | ≥ 3.00 | Broken")
+}
+
 test "an upgrade gives the fish that it promised" {
   tab = open_tab("/")
   expect tab.texts(css(".upgrade:first-child > *"))
@@ -68,6 +79,22 @@ test "the levels table says how water gets from each part to the next" {
   ]
   expect tab.has_text(css(".report"), "and 0.16 m of friction")
   expect tab.has_text(css(".verdict"), "to the drum screen backs up. It needs 0.06 m more fall.")
+}
+
+test "the levels table says where water would have to run uphill" {
+  tab = open_tab("/")
+  open_sample(tab, "A loop to rescue")
+  tab.click("Levels")
+  expect rows(tab)[1] == "Drum screen | 1.00 m | Moving bed | Uphill, and 0.74 m short"
+}
+
+test "the levels table and the picture say where the pumps can't lift the water" {
+  tab = open_tab("/")
+  tab.click("High-lift pump")
+  tab.type("Type", "Low-lift pump")
+  tab.click("Levels")
+  expect rows(tab)[4] == "Low-lift pump | −0.10 m | Oxygen cone | Can't be lifted 7.10 m"
+  expect tab.texts(css(".pipe.blocked")) == ["too high"]
 }
 
 test "each junction shows what arrives and what leaves" {
@@ -107,155 +134,4 @@ test "the water table has what leaves each stage, after its bypass" {
   tab.click("Water")
   expect rows(tab)[0] == "Round tank | 6.82 | 0.82 | 7.0 | 57.5"
   expect rows(tab)[5..] == ["Oxygen cone | 11.76 | 0.32 | 3.5 | 57.5"]
-}
-
-test "a figure that's close to its limit is shown on the right side of it" {
-  tab = open_tab("/")
-  tab.click("Stock")
-
-  // These make 15,087.5 g of solids a day, and 50.423% of 4,255.2 m³ takes that out at 7.032 mg/L.
-  enter(tab, "Number of fish", "1207")
-  tab.click("Limits")
-  enter(tab, "Most solids mg/L", "7.02")
-  expect rows(tab)[3].starts_with("Solids | 7.03 mg/L | ≤ 7.02 | Broken")
-  expect tab.texts(css(".lane .outside")) == ["7.03 ✕"]
-}
-
-test "a filter that's marked as short of oxygen shows the figure that's short" {
-  var design = Sample.grow_out.design()
-  design.parts[1] = Part(1, :fixed_bed, 1.0)
-  design.limits.filter_oxygen = 6
-  tab = open_loop(design)
-  expect tab.texts(css(".tint-oxygen .outside")) == ["6.20 (5.29 ✕)"]
-}
-
-test "fish that eat more than the cap aren't shown as eating the same" {
-  tab = open_tab("/")
-  tab.click("Stock")
-  enter(tab, "Number of fish", "617")
-  enter(tab, "Weight of each kg", "10.01")
-  expect tab.texts(css("#feed-cap dd")) == ["61.7 kg a day", "Your fish eat 61.762 kg a day."]
-}
-
-// A stock passes each of these limits on its way from 1,198 fish to 1,208.
-fn hall_near_its_limits(nitrate: WasteLimit) -> Design {
-  limits = Limits {
-    oxygen: 6.8,
-    filter_oxygen: 5.5,
-    ammonia: 0.82,
-    solids: 7.02,
-    nitrate,
-    density: 50,
-  }
-
-  Design { ..Sample.grow_out.design(), limits }
-}
-
-test "a reader who compares each figure with its limit gets the page's result" {
-  set_time_limit(120s)
-  var design = hall_near_its_limits(each(57.52, 57.58))
-  tab = open_tab("/")
-  for fish in 1198..=1208 {
-    design.stock.fish = fish
-    store_loop(tab, design)
-    for row in rows(tab) {
-      [_, now, bound, result, _] = row.split_text(" | ").list() else panic("there are five columns")
-      (figure, limit) = (number_in(now), number_in(bound))
-      expect (result == "Met")
-        == if bound.starts_with("≥") { figure >= limit } else { figure <= limit }
-      if fish is 1198 | 1208 { expect (result == "Met") == (fish == 1198) }
-    }
-  }
-}
-
-// With the test above, this puts each figure that has a limit on the right side of it, everywhere.
-test "a figure that has a limit reads the same in Headroom, in Water and in the picture" {
-  set_time_limit(120s)
-  var design = hall_near_its_limits(each(57.52, 57.58))
-  tab = open_tab("/")
-  for fish in 1198..=1208 {
-    design.stock.fish = fish
-    store_loop(tab, design)
-    tab.click("Headroom")
-    judged = tab.texts(css("tbody tr > :nth-child(2)")).map(it => it.replace(" mg/L", ""))
-    tab.click("Water")
-
-    // These are in Headroom's order. None of the water bypasses the moving beds.
-    places = [
-      ("oxygen", 0, 2), ("oxygen", 3, 2), ("ammonia", 0, 3), ("solids", 0, 4), ("nitrate", 0, 5),
-    ]
-    for limit, (substance, at, column) in places {
-      expect tab.texts(css("tbody tr > :nth-child({column})"))[at] == judged[limit]
-      expect tab.texts(css(".tint-{substance} .figure"))[at].replace(" ✕", "") == judged[limit]
-    }
-  }
-}
-
-fn tanks_row(design: Design) -> Text {
-  tab = open_loop(design)
-  tab.click("Water")
-  rows(tab)[0]
-}
-
-test "the water table doesn't round the tanks' oxygen up onto its limit" {
-  var raceways = Sample.broodstock.design(), nursery = Sample.nursery.design()
-  raceways.parts[5].is_on = false
-  raceways.stock.fish = 99
-  nursery.stock.fish = 5331
-  expect tanks_row(raceways).starts_with("Raceway | 6.497 |")
-  expect tanks_row(nursery).starts_with("Nursery tub | 6.499 |")
-}
-
-test "the water table doesn't round the tanks' ammonia down onto its limit" {
-  var hall = Sample.grow_out.design()
-  hall.stock.fish = 1174
-  hall.limits.ammonia = 0.8
-  expect tanks_row(hall).starts_with("Round tank | 7.06 | 0.8002 |")
-}
-
-// This is the README's example.
-test "the first offer makes room for 1,500 fish, and the summary and Growth give one feed cap" {
-  tab = open_tab("/")
-  tab.click("Stock")
-  enter(tab, "Number of fish", "1,500")
-  expect status(tab)
-    == ["Failing: the loop settles outside your limits", "Oxygen in the tanks is under your limit."]
-  expect tab.texts(css(".upgrade:first-child > *"))[..2] == ["+525 fish", "Add one oxygen cone"]
-
-  tab.click(css(".upgrade:first-child"))
-  expect status(tab) == ["The loop settles within every limit"]
-  expect headlines(tab)[..2] == ["1,760 fish", "88.0 kg a day"]
-  expect tab.is_visible("As the fish grow, day 25 is the first to fail.")
-  tab.click("Growth")
-  expect tab.is_visible("Feed cap, 88.029 kg")
-  expect tab.texts(css("#largest-batch .amount")) == ["1,100 fish"]
-}
-
-test "with no filter, the limit on filter oxygen is met unless the oxygen runs out" {
-  tab = open_tab("/")
-  remove_part(tab, "Moving bed")
-  expect headlines(tab)[0] == "24 fish" and headlines(tab)[2] == "No bacterial filter"
-  expect tab.has_text(css("#culprit"), "Add that part to feed more.")
-  expect rows(tab)[1].starts_with("Filter oxygen | No filter | ≥ 3.00 | Met")
-
-  open_sample(tab, "Nursery")
-  tab.click("Replace")
-  remove_part(tab, "Trickling tower")
-  expect rows(tab)[1].starts_with("Filter oxygen | Unsettled | ≥ 3.00 | Broken")
-}
-
-test "the levels table says where water would have to run uphill" {
-  tab = open_tab("/")
-  open_sample(tab, "A loop to rescue")
-  tab.click("Levels")
-  expect rows(tab)[1] == "Drum screen | 1.00 m | Moving bed | Uphill, and 0.74 m short"
-}
-
-test "the levels table and the picture say where the pumps can't lift the water" {
-  tab = open_tab("/")
-  tab.click("High-lift pump")
-  tab.type("Type", "Low-lift pump")
-  tab.click("Levels")
-  expect rows(tab)[4] == "Low-lift pump | −0.10 m | Oxygen cone | Can't be lifted 7.10 m"
-  expect tab.texts(css(".pipe.blocked")) == ["too high"]
 }

@@ -1,10 +1,50 @@
-// A loop that's replaced can be brought back, whatever other tabs do.
+// Undo, Redo and Replace, in one tab or two.
 import random
 import test_tabs { BrowserTab, css, open_tab }
 import ./rules/samples { Sample }
-import ./steps { enter, headlines, open_loop, open_sample, saved_text }
+import ./steps { add_part, drawn_parts, enter, headlines, open_loop, open_sample, saved_text }
 
 with test_tabs
+
+test "a change can be undone and redone, by button or by key" {
+  tab = open_tab("/")
+  expect tab.is_disabled("Undo") and tab.is_disabled("Redo")
+  tab.click("One more oxygen cone")
+  tab.press("ctrl+z")
+  expect headlines(tab)[0] == "1,235 fish" and tab.is_disabled("Undo")
+  tab.click("Redo")
+  expect headlines(tab)[0] == "1,760 fish"
+}
+
+test "undoing a new part moves the selection back to the tanks" {
+  tab = open_tab("/")
+  add_part(tab, "Air basin")
+  tab.click("Undo")
+  expect tab.texts(css(".stage.selected .name")) == ["Round tank"] and tab.count(css(".stage")) == 6
+}
+
+test "a sample asks before it replaces someone's own work" {
+  tab = open_tab("/")
+  open_sample(tab, "Nursery")
+  tab.click("One more nursery tub")
+  open_sample(tab, "Caviar raceways")
+  tab.click("Cancel")
+  expect drawn_parts(tab).starts_with("Nursery tub")
+
+  open_sample(tab, "Caviar raceways")
+  tab.click("Replace")
+  expect drawn_parts(tab).starts_with("Raceway")
+  tab.click("Undo")
+  expect tab.texts(css(".units"))[0] == "9"
+}
+
+test "two tabs share one loop, and until Replace is pressed, neither can undo the other's work" {
+  (first, second) = (open_tab("/"), open_tab("/"))
+  first.click("One more round tank")
+  second.click("One more oxygen cone")
+  expect each(first, second).texts(css(".units")) == ["5", "1", "1", "2", "2", "2"]
+  expect first.is_disabled("Undo") and not second.is_disabled("Undo")
+}
 
 test "a replaced loop comes back after another tab's change, and Redo restores that change" {
   first = open_tab("/")
