@@ -166,14 +166,14 @@ MISTAKES = [
      test("growth.tests", "over its own bound")),
 
     # The figures that are shown
-    ("filter oxygen is read after the bypass", "report/headroom.stet",
-     "watched.push(reading.inside)", "watched.push(reading.after)",
+    ("filter oxygen is read after the bypass", "rules/standing.stet",
+     "readings, at).outlet)", "readings, at).leaving)",
      test("report.tests", "filter oxygen is the lowest")),
-    ("filter oxygen is read at the best filter", "report/headroom.stet",
-     "watched.min()", "watched.max()",
+    ("filter oxygen is read at the best filter", "rules/standing.stet",
+     "watched.min_by", "watched.max_by",
      test("report.tests", "filter oxygen is the lowest")),
-    ("Water gives extra places for the tanks alone", "report/readings.stet",
-     "all[at].after == all[at].inside", "at == 0",
+    ("Water gives extra places for the tanks alone", "rules/standing.stet",
+     "reading.after == reading.inside", "at == 0",
      test("rounding.tests", "reads the same")),
     ("the levels table gives the wrong friction", "report/flows.stet",
      "friction(state.profile.pumped_flow)", "friction(state.profile.pumped_flow / 2)",

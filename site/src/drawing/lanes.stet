@@ -1,5 +1,6 @@
 // A chart of each substance, lined up under the stages.
-import ../rules/limits { Limit, limit_at }
+import ../rules/limits { Limit }
+import ../rules/standing { StageWater, stage_water }
 import ../rules/treatment { Reading }
 import ../rules/water { Substance }
 import ../state
@@ -52,20 +53,27 @@ view Chart(substance: Substance, readings: [Reading], frames: [Frame]) {
     class="bound"
     d="M{frames[0].left} {-limits[0].bound(design) * tallest / full_scale} h{frames[0].width}"
   />
-  for at, reading in readings key at {
-    watching = limit_at(design, at, substance)
-    is_outside = watching is some(limit) and not limit.allows(design, reading)
-    checked = milligrams(reading.inside, substance, limit: watching?.bound(design))
-    leaving = milligrams(reading.after, substance)
-    <text class="figure" class.outside={is_outside} x={frames[at].middle()} y={-tallest - 5}>
-      // A limit is checked before any bypassed water has mixed back in.
-      match (reading.inside == reading.after, is_outside) {
-        (true, false) => "{checked}"
-        (true, true) => "{checked} ✕"
-        (false, false) => "{leaving}"
-        (false, true) => "{leaving} ({checked} ✕)"
-      }
+  for at in 0..readings.size {
+    water = stage_water(design, substance, readings, at)
+    <text
+      class="figure"
+      class.outside={water.outlet.is_outside}
+      x={frames[at].middle()}
+      y={-tallest - 5}
+    >
+      {label(water, substance)}
     </text>
+  }
+}
+
+// If a bypass hides the figure that breaks a limit, that's shown too.
+fn label(water: StageWater, substance: Substance) -> Text {
+  leaving = milligrams(water.leaving, substance)
+  if water.leaving.is_outside { return "{leaving} ✕" }
+  if water.outlet.is_outside {
+    "{leaving} ({milligrams(water.outlet, substance)} ✕)"
+  } else {
+    leaving
   }
 }
 

@@ -1,6 +1,7 @@
 // Charts of each day's feed and density against their limits. They stretch to any width, so their
 // words are kept outside the drawing.
 import ../rules/batch { Forecast }
+import ../rules/standing { density_standing }
 import ../state
 import ../views/numbers { density, to_the_gram, trimmed }
 
@@ -39,7 +40,8 @@ pub view GrowthChart(plan: Forecast) {
   design = state.current
   spells = spells_where(plan.days, day => not day.is_safe)
   feeds = plan.days.map(day => Int(day.feed()))
-  densest = plan.days.max_by(day => design.density_of(day.stock)) else panic("there's a day 0")
+  densities = plan.days.map(day => density_standing(design, day.stock))
+  densest = densities.max_by(it => it.amount) else panic("there's a day 0")
 
   <div class="plots">
     <Plot
@@ -53,11 +55,11 @@ pub view GrowthChart(plan: Forecast) {
     />
     <Plot
       id="density-chart"
-      title="Density, up to {density(design, densest.stock)}"
-      amounts={plan.days.map(day => design.density_of(day.stock))}
+      title="Density, up to {density(densest)}"
+      amounts={densities.map(it => it.amount)}
       unit="kg/m³"
       places={6}
-      bound={design.limits.density * 1_000_000}
+      bound={densest.bound}
       bound_title="Your limit, {design.limits.density} kg/m³"
     />
   </div>

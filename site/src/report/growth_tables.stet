@@ -2,6 +2,7 @@
 import fields
 import extra/data_table { Query }
 import ../rules/batch { Forecast }
+import ../rules/standing { density_standing }
 import ../state
 import ../views/numbers { density, to_the_gram }
 import ./columns { plain_column }
@@ -46,7 +47,7 @@ fn month_at(plan: Forecast, at: Size) -> Month {
     fish: day.stock.fish.with_commas(),
     weight: to_the_gram(day.stock.weight.units),
     feed: to_the_gram(day.feed()),
-    density: density(state.current, day.stock),
+    density: density(density_standing(state.current, day.stock)),
     is_safe: day.is_safe,
   }
 }

@@ -2,55 +2,46 @@
 import fields
 import extra/data_table
 import ../rules/design { Design }
-import ../rules/feeding { feed_allowed }
-import ../rules/limits { Limit, room_for }
+import ../rules/limits { Limit }
+import ../rules/standing { Check, checks, density_standing, worst_standing }
 import ../rules/upgrades { upgrades }
 import ../rules/water { Load }
 import ../state
 import ../views/numbers { decimal, density, euros, milligrams }
 import ./columns { plain_column }
 
-// `fish` is how many this limit alone would allow, or none if no amount of feed would break it.
 data Margin { limit: Text, now: Text, bound: Text, is_met: Bool, fish: Int? }
 pub Margin is fields.Fields
 
-fn density_margin(design: Design) -> Margin {
+fn margin_for(design: Design, load: Load, check: Check) -> Margin {
+  (now, bound) = match check {
+    :water(limit) => (worst_reading(design, limit), allowed(design, limit))
+    :density => (density(density_standing(design, design.stock)), "≤ {design.limits.density}")
+  }
+
   Margin {
-    limit: "Density",
-    now: density(design, design.stock),
-    bound: "≤ {design.limits.density}",
-    is_met: design.stock.fish <= room_for(design),
-    fish: room_for(design),
+    limit: check.title(),
+    now,
+    bound,
+    is_met: check.is_met(design, load),
+    fish: check.fish_allowed(design, load.flow),
   }
 }
 
-fn water_margin(design: Design, load: Load, limit: Limit) -> Margin {
-  sign = if limit.substance == :oxygen { "≥" } else { "≤" }
-  Margin {
-    limit: limit.title,
-    now: worst_reading(design, limit),
-    bound: "{sign} {decimal(limit.bound(design) / 10_000, 2)}",
-    is_met: limit.is_met(design, load),
-    fish: feed_allowed(design, load.flow, [limit]).map(feed => design.stock.fish_fed_by(feed)),
-  }
-}
-
-// Only the limit on filter oxygen can apply to several stages, and there the lowest is the worst.
 fn worst_reading(design: Design, limit: Limit) -> Text {
   if limit.is_waived(design) { return "Filter off" }
   readings = state.readings(limit.substance) else return "Unsettled"
-  var watched = List<Int>()
-  for at, reading in readings {
-    if limit.applies_at(design, at) { watched.push(reading.inside) }
-  }
+  worst = worst_standing(design, limit, readings) else return "No filter"
+  "{milligrams(worst, limit.substance)} mg/L"
+}
 
-  worst = watched.min() else return "No filter"
-  "{milligrams(worst, limit.substance, limit: limit.bound(design))} mg/L"
+fn allowed(design: Design, limit: Limit) -> Text {
+  sign = if limit.substance == :oxygen { "≥" } else { "≤" }
+  "{sign} {decimal(limit.bound(design) / 10_000, 2)}"
 }
 
 pub view Headroom(load: Load) {
-  live margins = Limit.all.map(limit => water_margin(state.current, load, limit))
-    + [density_margin(state.current)]
+  live margins = checks.map(check => margin_for(state.current, load, check))
   live counts = @margins.filter_map(margin => margin.fish)
   live columns = [
     plain_column("limit", "Limit"),

@@ -1,7 +1,7 @@
 // The figures from the side view as a table, for a small screen or a screen reader.
 import fields
 import extra/data_table
-import ../rules/limits { limit_at }
+import ../rules/standing { stage_water }
 import ../rules/water { Substance }
 import ../state
 import ../views/numbers { milligrams }
@@ -12,15 +12,7 @@ pub Stage is fields.Fields
 
 fn leaving(at: Size, substance: Substance) -> Text {
   all = state.readings(substance) else return "Unsettled"
-
-  // A limit isn't on the water that leaves a stage, if a bypass has changed it.
-  limit = if all[at].after == all[at].inside {
-    limit_at(state.current, at, substance)
-  } else {
-    none
-  }
-
-  milligrams(all[at].after, substance, limit: limit?.bound(state.current))
+  milligrams(stage_water(state.current, substance, all, at).leaving, substance)
 }
 
 pub view Readings() {

@@ -1,5 +1,5 @@
 // Writes the rules' whole numbers in the units that a farmer uses.
-import ../rules/design { Design, Stock }
+import ../rules/standing { Standing }
 import ../rules/water { Substance }
 
 // Writes a count of tenths or hundredths as a decimal.
@@ -27,7 +27,7 @@ pub fn kilograms(grams: Int) -> Text {
 pub fn to_the_gram(grams: Int) -> Text { "{decimal(grams, 3)} kg" }
 
 // Rounds a count of millionths. It adds places if that would take it onto its limit, or past it.
-pub fn rounded(millionths: Int, least_places: Size, limit: Int?) -> Text {
+fn rounded(millionths: Int, least_places: Size, limit: Int?) -> Text {
   for places in least_places..6 {
     unit = Int(10).pow(6 - places)
     shown = (millionths + unit / 2) / unit * unit
@@ -41,18 +41,17 @@ pub fn rounded(millionths: Int, least_places: Size, limit: Int?) -> Text {
   decimal(millionths, 6)
 }
 
-pub fn density(design: Design, stock: Stock) -> Text {
-  "{rounded(design.density_of(stock), 1, design.limits.density * 1_000_000)} kg/m³"
-}
+pub fn density(standing: Standing) -> Text { "{rounded(standing.amount, 1, standing.bound)} kg/m³" }
 
-pub fn milligrams(nanograms: Int, substance: Substance, limit: Int? = none) -> Text {
-  rounded(nanograms, if substance is :oxygen | :ammonia { 2 } else { 1 }, limit)
+pub fn milligrams(standing: Standing, substance: Substance) -> Text {
+  rounded(standing.amount, if substance is :oxygen | :ammonia { 2 } else { 1 }, standing.bound)
 }
 
 expect trimmed(0, 3) == "0" and trimmed(50, 3) == "0.05" and trimmed(2_000_000, 3) == "2,000"
 expect meters(-5) == "−0.05 m" and meters(726) == "7.26 m"
 expect kilograms(999) == "999 g" and kilograms(1_234_599) == "1,234.5 kg"
-expect milligrams(995_000, :ammonia) == "1.00" and milligrams(58_340_000, :nitrate) == "58.3"
+expect milligrams(Standing { amount: 995_000 }, :ammonia) == "1.00"
+expect milligrams(Standing { amount: 58_340_000 }, :nitrate) == "58.3"
 expect rounded(each(6_999_999, 7_000_000, 7_000_001), 1, limit: 7_100_000) == "7.0"
 expect rounded(7_000_000, 1, limit: 7_000_000) == "7.0"
 expect rounded(7_000_001, 1, limit: 7_000_000) == "7.000001"

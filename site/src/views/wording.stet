@@ -3,8 +3,8 @@ import ../rules/bottleneck { Cause, first_off, treated_by }
 import ../rules/capacity { load_on }
 import ../rules/design { Design }
 import ../rules/growth { NoPlan, last_day }
-import ../rules/limits { Limit, room_for }
 import ../rules/parts { Kind }
+import ../rules/standing { Check, broken_checks }
 import ../rules/water { Substance, settled }
 import ./numbers { meters }
 
@@ -17,27 +17,23 @@ table noun(kind: Kind) -> Str {
   :exchange  => "drain and refill"
 }
 
-table breach(limit: Limit) -> Str {
-  :oxygen        => "Oxygen in the tanks is under your limit."
-  :filter_oxygen => "Oxygen leaving a bacterial filter is under your limit."
-  :ammonia       => "Ammonia in the tanks is over your limit."
-  :solids        => "Solids in the tanks are over your limit."
-  :nitrate       => "Nitrate in the tanks is over your limit."
+table breach(check: Check) -> Str {
+  :water(:oxygen)        => "Oxygen in the tanks is under your limit."
+  :water(:filter_oxygen) => "Oxygen leaving a bacterial filter is under your limit."
+  :water(:ammonia)       => "Ammonia in the tanks is over your limit."
+  :water(:solids)        => "Solids in the tanks are over your limit."
+  :water(:nitrate)       => "Nitrate in the tanks is over your limit."
+  :density               => "The tanks are more crowded than your limit."
 }
 
-// A sentence for each thing that's wrong.
+// A sentence for each thing that's wrong. A substance that can't settle only gets one.
 pub fn problems(design: Design) -> List<Text> {
   load = load_on(design) else return flow_problems(design)
   unsettled = Substance.all.filter(substance => settled(design, load, substance) is none)
   var found = unsettled.map(substance => why_unsettled(design, substance))
-  for limit in Limit.all {
-    if not unsettled.has(limit.substance) and not limit.is_met(design, load) {
-      found.push(breach(limit))
-    }
-  }
-
-  if design.stock.fish > room_for(design) {
-    found.push("The tanks are more crowded than your limit.")
+  for check in broken_checks(design, load) {
+    if check is :water(limit) and unsettled.has(limit.substance) { continue }
+    found.push(breach(check))
   }
 
   found
@@ -94,8 +90,7 @@ fn flow_problems(design: Design) -> List<Text> {
 // Names every limit that the design's stock breaks, as Headroom would.
 pub fn broken_limits(design: Design) -> Text {
   load = load_on(design) else return "The water doesn't go round."
-  var broken = Limit.all.filter(it => not it.is_met(design, load)).map(it => it.title.lower_ascii())
-  if design.stock.fish > room_for(design) { broken.push("density") }
+  var broken = broken_checks(design, load).map(check => check.title().lower_ascii())
   last = broken.pop() else return "It meets every limit."
   if broken.is_empty() {
     "It breaks the limit on {last}."
