@@ -116,7 +116,7 @@ MISTAKES = [
     ("switched off, a pump is leveled as if it lifted", "rules/leveling.stet",
      "if design.parts[at].is_pumping()", "if design.parts[at].model.kind == :pump",
      test("rules/leveling.tests", "are leveled like")),
-    ("switched off, a stage sets the levels again", "state.stet",
+    ("switched off, a stage sets the levels again", "state/part_edits.stet",
      "change(it => switch_stage(edit it, at, is_on))",
      "change(it => { switch_stage(edit it, at, is_on); it = find_levels_no_worse(it) else it })",
      test("switches.tests", "even if others")),
@@ -176,7 +176,7 @@ MISTAKES = [
      "reading.after == reading.inside", "at == 0",
      test("rounding.tests", "reads the same")),
     ("the levels table gives the wrong friction", "report/flows.stet",
-     "friction(state.profile.pumped_flow)", "friction(state.profile.pumped_flow / 2)",
+     "friction(answers.profile.pumped_flow)", "friction(answers.profile.pumped_flow / 2)",
      test("report.tests", "the levels table")),
     ("a pipe that backs up is told the wrong fall", "views/wording.stet",
      "backs up. It needs {meters(short)}", "backs up. It needs {meters(short + 1)}",
@@ -200,7 +200,7 @@ MISTAKES = [
 
     # Undo and Replace
     ("Replace makes no promise", "state.stet",
-     "@history.replace(design)", "@history.change(design)",
+     "it.replace(design)", "it.change(design)",
      test("history.tests", "Redo restores that change")),
     ("another tab's change forgets a replaced loop", "rules/history.stet",
      "if @replaced.is_empty() { self", "if @replaced.size <= 1 { self",

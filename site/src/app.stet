@@ -6,6 +6,7 @@ import widgets/tooltips
 import ./drawing/side_view { SideView }
 import ./report/report { Report }
 import ./state
+import ./state/selection
 import ./views/forms { LimitsForm, PipesForm, StockForm }
 import ./views/part_form { PartForm }
 import ./views/part_list { PartList }
@@ -69,7 +70,7 @@ view Controls() {
       match @form {
         :parts => {
           <PartList/>
-          <PartForm key={state.selected.id} part={state.selected}/>
+          <PartForm key={selection.part.id} part={selection.part}/>
         }
         :stock => <StockForm/>
         :limits => <LimitsForm/>

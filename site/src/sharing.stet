@@ -6,17 +6,14 @@ import router
 import ./notices
 import ./rules/design { Design }
 import ./state
+import ./state/replacing
 
 pub action copy_link() {
   skip if running
 
   address = window.location.href
   link = "{address.cut('#').0}#{codec.base64_url(json.encode(state.at_rest))}"
-  if await Clipboard.write(link) {
-    notices.show("A link to this loop was copied.", kind: :success)
-  } else {
-    notices.show("This browser wouldn't copy the link.", kind: :error)
-  }
+  notices.give(if await Clipboard.write(link) { :link_copied } else { :link_not_copied })
 }
 
 fn read_link(fragment: Str) -> Design? {
@@ -32,7 +29,7 @@ task open_link {
   // Otherwise a reload would bring the link's design back over later changes.
   router.replace("/")
   match read_link(fragment) {
-    some(design) => state.open(design)
-    none => notices.show("That link is damaged, so it wasn't opened.", kind: :error)
+    some(design) => replacing.open(design)
+    none => notices.give(:link_damaged)
   }
 }

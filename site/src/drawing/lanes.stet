@@ -4,6 +4,7 @@ import ../rules/standing { StageWater, stage_water }
 import ../rules/treatment { Reading }
 import ../rules/water { Substance }
 import ../state
+import ../state/answers
 import ../views/numbers { milligrams }
 import ./layout { Frame, left_margin, width }
 
@@ -16,7 +17,7 @@ pub view Lane(substance: Substance, frames: [Frame], top: Int) {
     <path class="edge" d="M0 {-lane_height} H{width}"/>
     <text class="title" x="12" y="-24">{substance.title}</text>
     <text class="unit" x="12" y="-10">"mg/L"</text>
-    if state.readings(substance) is some(readings) {
+    if answers.readings(substance) is some(readings) {
       <Chart substance={substance} readings={readings} frames={frames}/>
     } else {
       <rect
@@ -28,7 +29,7 @@ pub view Lane(substance: Substance, frames: [Frame], top: Int) {
         rx="6"
       />
       <text class="figure outside" x={(left_margin + width) / 2} y="-18">
-        if state.load is none {
+        if answers.load is none {
           "No flow"
         } else if substance == :oxygen {
           "Runs out"

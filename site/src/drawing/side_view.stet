@@ -8,6 +8,10 @@ import ../rules/parts { Part }
 import ../rules/treatment { per_milligram }
 import ../rules/water { Substance }
 import ../state
+import ../state/answers
+import ../state/held_part
+import ../state/part_edits
+import ../state/selection
 import ../views/numbers { meters }
 import ./lanes { Lane, lane_height }
 import ./layout { Frame, Scale, cone_depth, scene_height, vessel_depth, width }
@@ -49,25 +53,25 @@ pub view SideView(on.pick) {
   // The scale holds still during a drag, so that the part stays under the pointer.
   live scale = Scale.fitting(state.at_rest.parts)
   live frames = layout.frames(@parts, @scale)
-  live is_running = state.load is not none
+  live is_running = answers.load is not none
   var grip = Grip {}
   live drag = dragging.drag<u8>(
     on.lift: follow(),
     on.follow: follow(),
-    on.drop: state.drop(),
-    on.cancel: state.cancel_drag(),
+    on.drop: put_down(),
+    on.cancel: _ = held_part.release(),
   )
 
   task cancel_on_escape {
     run while @drag.is_lifted
 
     await Window.wait_for_key("Escape")
-    state.cancel_drag()
+    _ = held_part.release()
     @drag.stop()
   }
 
   fn pick(id: u8) {
-    state.select(id)
+    selection.select(id)
     on.pick()
   }
 
@@ -83,10 +87,15 @@ pub view SideView(on.pick) {
   fn follow() {
     picture = page.rect("#side-view") else return
     raised = (@grip.y - @drag.pointer.y) * F64(width) / picture.width
-    state.drag_to(
+    held_part.move_to(
       @grip.id,
       @scale.raise(@grip.level, raised.round().to_int_clamped(-height, height)),
     )
+  }
+
+  fn put_down() {
+    (id, level) = held_part.release() else return
+    part_edits.change(id, it => it.level = level)
   }
 
   <Zoomable
@@ -102,14 +111,14 @@ pub view SideView(on.pick) {
       for at, part in @parts {
         <Stand part={part} frame={@frames[at]} floor={@scale.y(0)}/>
       }
-      <Pipes parts={@parts} frames={@frames} legs={state.profile.legs} is_running={@is_running}/>
+      <Pipes parts={@parts} frames={@frames} legs={answers.profile.legs} is_running={@is_running}/>
       for at, part in @parts {
         // The list of parts does the same job for the keyboard.
         <g
           role="presentation"
           class="stage"
           class.movable={not @is_narrow}
-          class.selected={part.id == state.selected.id}
+          class.selected={part.id == selection.part.id}
           on.pointerdown={grab(part, event)}
           on.click={pick(part.id)}
         >
@@ -128,7 +137,7 @@ pub view SideView(on.pick) {
           />
           if not part.is_on { <OffTag frame={@frames[at]}/> }
           <Caption part={part} x={@frames[at].middle()}/>
-          if state.feed_limit is some(cap) and cap.cause.part() == at {
+          if answers.bottleneck is some(cap) and cap.cause.part() == at {
             <CapTag x={@frames[at].middle()}/>
           }
         </g>
@@ -170,8 +179,8 @@ view Key(is_cut_off: Bool) {
 
 // Water looks muddier the more solids it carries.
 fn murk_at(at: Size) -> Int {
-  if state.load is none { return 0 }
-  solids = state.readings(:solids) else return 70
+  if answers.load is none { return 0 }
+  solids = answers.readings(:solids) else return 70
   min(solids[at].after * 2 / per_milligram, 70)
 }
 

@@ -5,6 +5,7 @@ import ../rules/design { Design }
 import ../rules/hydraulics { Flow, Leg }
 import ../rules/junctions { Node, Pipe }
 import ../state
+import ../state/answers
 import ../views/numbers { decimal, meters }
 import ./columns { plain_column }
 
@@ -39,12 +40,12 @@ pub view Falls() {
     plain_column("how", "How it gets there"),
   ]
   live table =
-    data_table.table(falls_of(state.current, state.profile.legs), fall => "{fall.at}", @columns)
+    data_table.table(falls_of(state.current, answers.profile.legs), fall => "{fall.at}", @columns)
 
   <data_table.Table table={@table} label="Levels"/>
   <p class="muted">
     "Each fall has to cover the head that the next part needs, and "
-    "{meters(state.current.pipework.friction(state.profile.pumped_flow))} of friction in the pipe."
+    "{meters(state.current.pipework.friction(answers.profile.pumped_flow))} of friction in the pipe."
   </p>
 }
 

@@ -2,13 +2,14 @@
 import ../rules/batch { Forecast }
 import ../rules/design { max_fish }
 import ../state
+import ../state/answers
 import ../views/numbers { to_the_gram }
 import ../views/wording
 import ./growth_chart { GrowthChart }
 import ./growth_tables { Months, Thinnings }
 
 pub view Growth() {
-  match state.outlook {
+  match answers.outlook {
     :unplanned(why) => <p class="empty">{wording.why_unplanned(why)}</p>
     :planned(plan) => {
       <dl class="outcomes">

@@ -7,6 +7,8 @@ import ../rules/standing { Check, checks, density_standing, worst_standing }
 import ../rules/upgrades { upgrades }
 import ../rules/water { Load }
 import ../state
+import ../state/answers
+import ../state/part_edits
 import ../views/numbers { decimal, density, euros, milligrams }
 import ./columns { plain_column }
 
@@ -30,7 +32,7 @@ fn margin_for(design: Design, load: Load, check: Check) -> Margin {
 
 fn worst_reading(design: Design, limit: Limit) -> Text {
   if limit.is_waived(design) { return "Filter off" }
-  readings = state.readings(limit.substance) else return "Unsettled"
+  readings = answers.readings(limit.substance) else return "Unsettled"
   worst = worst_standing(design, limit, readings) else return "No filter"
   "{milligrams(worst, limit.substance)} mg/L"
 }
@@ -86,7 +88,7 @@ view Upgrades() {
   }
   <div class="row">
     for upgrade in @choices key upgrade.part.id {
-      <button class="plain upgrade" on.click={state.add_units(upgrade.part.id, 1)}>
+      <button class="plain upgrade" on.click={part_edits.add_units(upgrade.part.id, 1)}>
         <strong>"+{upgrade.more_fish.with_commas()} fish"</strong>
         <span>"Add one {upgrade.part.model.title.lower_ascii()}"</span>
         <small class="muted">{euros(upgrade.part.figures.price)}</small>

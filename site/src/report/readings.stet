@@ -4,6 +4,7 @@ import extra/data_table
 import ../rules/standing { stage_water }
 import ../rules/water { Substance }
 import ../state
+import ../state/answers
 import ../views/numbers { milligrams }
 import ./columns { plain_column }
 
@@ -11,7 +12,7 @@ data Stage { at: Int, part: Text, oxygen: Text, ammonia: Text, solids: Text, nit
 pub Stage is fields.Fields
 
 fn leaving(at: Size, substance: Substance) -> Text {
-  all = state.readings(substance) else return "Unsettled"
+  all = answers.readings(substance) else return "Unsettled"
   milligrams(stage_water(state.current, substance, all, at).leaving, substance)
 }
 

@@ -1,6 +1,6 @@
 // The tables under the drawing.
 import widgets/tabs
-import ../state
+import ../state/answers
 import ./equipment { Equipment }
 import ./flows { Falls, Junctions }
 import ./growth { Growth }
@@ -30,7 +30,7 @@ pub view Report() {
       view label(tab) { {tab.title} }
     </tabs.Tabs>
     <tabs.Panel id="report" class="tables">
-      match (@sheet, state.load) {
+      match (@sheet, answers.load) {
         (:growth, _) => <Growth/>
         (:equipment, _) => <Equipment/>
         (:levels, _) => <Falls/>

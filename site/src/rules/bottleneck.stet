@@ -33,7 +33,7 @@ pub fn Cause.part(self) -> Size? {
 pub data Bottleneck { feed: Feed, limit: Limit, cause: Cause }
 
 // There's none if the water doesn't go round, or if there's no cap.
-pub fn bottleneck(design: Design) -> Bottleneck? {
+pub fn find_bottleneck(design: Design) -> Bottleneck? {
   claim result?.feed == if design.profile().circulates() { feed_cap(design) } else { none }
 
   // The limit that's named would set the same cap by itself, and no other would set a lower one.

@@ -9,7 +9,9 @@ import ./limits { room_for }
 import ./parts { Figures, Part }
 import ./samples { Sample }
 
-fn bottleneck_of(design: Design) -> Bottleneck { bottleneck(design) else panic("there's no cap") }
+fn bottleneck_of(design: Design) -> Bottleneck {
+  find_bottleneck(design) else panic("there's no cap")
+}
 
 fn blame_after(change: fn(edit Design)) -> (Limit, Cause) {
   var design = Sample.grow_out.design()

@@ -140,6 +140,8 @@ pub fn Design.density_of(self, stock: Stock) -> Int {
   (stock.fish * stock.weight.units * 1_000_000).ceil_div(@tank_liters())
 }
 
+pub fn Design.position_of(self, id: u8) -> Size? { @parts.find_where(part => part.id == id) }
+
 pub fn Design.positions_of(self, kind: Kind) -> List<Size> {
   var found = List<Size>()
   for at, part in @parts {

@@ -46,7 +46,7 @@ pub view Field<T: Json + Owned + Copy + Equal>(
   // a notice takes over if the amount changes, or the field goes.
   fn hand_over_refusal(adverb: Str) {
     (_, reason) = @refused.take() else return
-    notices.show("{label} {reason}. The page is {adverb} {@in_use}.", kind: :warning)
+    notices.show("{label} {reason}. The page is {adverb} {@in_use}.", :warning)
   }
 
   task report_on_change {

@@ -1,7 +1,7 @@
 // The figures for the part that's selected.
 import icons { Icon }
 import ../rules/parts { Kind, Model, Part }
-import ../state
+import ../state/part_edits
 import ./field { Field, Fields }
 
 table purpose(model: Model) -> Str {
@@ -25,7 +25,7 @@ pub view PartForm(part: Part) {
   <Fields title={part.model.title}>
     <small class="muted">{purpose(part.model)}</small>
     if models.size > 1 {
-      <select aria-label="Type" value={part.model} on.change={state.swap(part.id, value)}>
+      <select aria-label="Type" value={part.model} on.change={part_edits.swap(part.id, value)}>
         for model in models { <option value={model.name}>{model.title}</option> }
       </select>
     }
@@ -33,7 +33,7 @@ pub view PartForm(part: Part) {
       label="Water level"
       unit="m"
       amount={part.level}
-      on.change={state.change_part(part.id, it => it.level = value)}
+      on.change={part_edits.change(part.id, it => it.level = value)}
     />
   </Fields>
   <Fields title="Sample figures, for each one">
@@ -43,17 +43,19 @@ pub view PartForm(part: Part) {
       label="Power"
       unit="kW"
       amount={part.figures.kilowatts}
-      on.change={state.change_part(part.id, it => it.figures.kilowatts = value)}
+      on.change={part_edits.change(part.id, it => it.figures.kilowatts = value)}
     />
     <Field
       label="Price"
       unit="€"
       amount={part.figures.price}
-      on.change={state.change_part(part.id, it => it.figures.price = value)}
+      on.change={part_edits.change(part.id, it => it.figures.price = value)}
     />
   </Fields>
   if part.model.kind != :tanks {
-    <button on.click={state.remove(part.id)}><Icon name={icons.trash_2}/>"Remove this part"</button>
+    <button on.click={part_edits.remove(part.id)}>
+      <Icon name={icons.trash_2}/>"Remove this part"
+    </button>
   }
 }
 
@@ -72,21 +74,21 @@ view SizeFields(part: Part) {
       label="Volume"
       unit="m³"
       amount={part.figures.volume}
-      on.change={state.change_part(part.id, it => it.figures.volume = value)}
+      on.change={part_edits.change(part.id, it => it.figures.volume = value)}
     />
   } else {
     <Field
       label={flow_label(kind)}
       unit="m³/h"
       amount={part.figures.flow}
-      on.change={state.change_part(part.id, it => it.figures.flow = value)}
+      on.change={part_edits.change(part.id, it => it.figures.flow = value)}
     />
   }
   <Field
     label={head_label}
     unit="m"
     amount={part.figures.head}
-    on.change={state.change_part(part.id, it => it.figures.head = value)}
+    on.change={part_edits.change(part.id, it => it.figures.head = value)}
   />
 }
 
@@ -104,27 +106,27 @@ view TreatmentFields(part: Part) {
       label="Oxygen it aims for"
       unit="mg/L"
       amount={part.figures.oxygen_target}
-      on.change={state.change_part(part.id, it => it.figures.oxygen_target = value)}
+      on.change={part_edits.change(part.id, it => it.figures.oxygen_target = value)}
     />
   }
   <Field
     label={per_pass}
     unit="%"
     amount={part.figures.efficiency}
-    on.change={state.change_part(part.id, it => it.figures.efficiency = value)}
+    on.change={part_edits.change(part.id, it => it.figures.efficiency = value)}
   />
   <Field
     label={per_day}
     unit="kg"
     amount={part.figures.rating}
-    on.change={state.change_part(part.id, it => it.figures.rating = value)}
+    on.change={part_edits.change(part.id, it => it.figures.rating = value)}
   />
   if part.model.kind == :biofilter {
     <Field
       label="Aeration per pass"
       unit="%"
       amount={part.figures.aeration}
-      on.change={state.change_part(part.id, it => it.figures.aeration = value)}
+      on.change={part_edits.change(part.id, it => it.figures.aeration = value)}
     />
   }
 }

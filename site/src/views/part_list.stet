@@ -5,6 +5,8 @@ import widgets/menus
 import ../rules/design { max_parts }
 import ../rules/parts { Kind, Model, Part, Units }
 import ../state
+import ../state/part_edits
+import ../state/selection
 
 pub view PartList() {
   <div class="parts">
@@ -21,7 +23,9 @@ pub view PartList() {
     </Sortable>
     <div class="row">
       <AddMenu/>
-      <button on.click={state.set_levels()}><Icon name={icons.trending_down}/>"Set levels"</button>
+      <button on.click={part_edits.set_levels()}>
+        <Icon name={icons.trending_down}/>"Set levels"
+      </button>
     </div>
   </div>
 }
@@ -32,8 +36,8 @@ view PartRow(part: Part) {
   <div class="part">
     <button
       class="plain pick"
-      aria-pressed={part.id == state.selected.id}
-      on.click={state.select(part.id)}
+      aria-pressed={part.id == selection.part.id}
+      on.click={selection.select(part.id)}
     >
       {title}
     </button>
@@ -44,7 +48,7 @@ view PartRow(part: Part) {
         aria-label="{title} on"
         data-tip="Switch on or off"
         checked={part.is_on}
-        on.change={state.switch(part.id, checked)}
+        on.change={part_edits.switch(part.id, checked)}
       />
     }
     <UnitButton part={part} step={-1} label="One fewer {title.lower_ascii()}"/>
@@ -58,7 +62,7 @@ view UnitButton(part: Part, step: Int, label: Str) {
     class="ghost icon small"
     aria-label={label}
     disabled={Units.of(part.units + step) is none}
-    on.click={state.add_units(part.id, step)}
+    on.click={part_edits.add_units(part.id, step)}
   >
     <Icon name={if step > 0 { icons.plus } else { icons.minus }}/>
   </button>
@@ -75,7 +79,7 @@ view AddMenu() {
       <div role="group" aria-label={kind.title}>
         <small class="kind muted" aria-hidden="true">{kind.title}</small>
         for model in Model.all.filter(it => it.kind == kind) {
-          <menus.MenuItem on.click={state.add(model)}>{model.title}</menus.MenuItem>
+          <menus.MenuItem on.click={part_edits.add(model)}>{model.title}</menus.MenuItem>
         }
       </div>
     }

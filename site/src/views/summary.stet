@@ -5,6 +5,8 @@ import ../rules/capacity { Verdict }
 import ../rules/design { max_fish }
 import ../rules/limits { room_for }
 import ../state
+import ../state/answers
+import ../state/part_edits
 import ./numbers { decimal, kilograms, to_the_gram }
 import ./wording
 
@@ -22,7 +24,7 @@ view Figure(id: HtmlName, title: Str, amount: Str, note: Str) {
 
 view Capacity() {
   stocked = "You have {state.current.stock.fish.with_commas()}."
-  (amount, note) = match state.most_fish {
+  (amount, note) = match answers.most_fish {
     none => ("None", "Not even one fish meets every limit.")
     some(fish) if fish == max_fish =>
       ("{fish.with_commas()} fish", "The page counts no higher. {stocked}")
@@ -39,13 +41,13 @@ view Feeding() {
   eaten = stock.feed_for(stock.fish)
 
   // Rounding mustn't hide that the fish eat more than the cap.
-  is_just_over = state.feed_limit is some(most)
+  is_just_over = answers.bottleneck is some(most)
     and eaten > most.feed
     and kilograms(eaten) == kilograms(most.feed)
   amount = if is_just_over { to_the_gram(eaten) } else { kilograms(eaten) }
   fed = "Your fish eat {amount} a day."
 
-  if state.feed_limit is some(cap) {
+  if answers.bottleneck is some(cap) {
     <Figure id="feed-cap" title="Feed cap" amount="{kilograms(cap.feed)} a day" note={fed}/>
     <Figure
       id="culprit"
@@ -53,7 +55,7 @@ view Feeding() {
       amount={wording.culprit(state.current, cap.cause)}
       note="The {cap.limit.title.lower_ascii()} limit goes first. {wording.reason(cap.cause)}"
     />
-  } else if state.load is none {
+  } else if answers.load is none {
     <Figure id="feed-cap" title="Feed cap" amount="0 g a day" note={fed}/>
     <Figure
       id="culprit"
@@ -73,7 +75,7 @@ view Feeding() {
 }
 
 view Circulation() {
-  if state.load is some(load) {
+  if answers.load is some(load) {
     minutes = F64(state.current.tank_liters()) * 60.0 / F64(load.flow * 100)
     note = "The tanks turn over every {minutes.to_fixed(0)} min."
     <Figure id="flow" title="Flow" amount="{decimal(load.flow, 1)} m³/h" note={note}/>
@@ -90,11 +92,11 @@ table headline(verdict: Verdict) -> Str {
 }
 
 pub view Status() {
-  <div class="verdict" class.failing={state.outcome != :sound} role="status">
-    <Icon name={if state.outcome == :sound { icons.circle_check } else { icons.triangle_alert }}/>
+  <div class="verdict" class.failing={answers.outcome != :sound} role="status">
+    <Icon name={if answers.outcome == :sound { icons.circle_check } else { icons.triangle_alert }}/>
     <div>
-      <strong>{headline(state.outcome)}</strong>
-      if state.outcome == :sound and state.most_fish is some(most) {
+      <strong>{headline(answers.outcome)}</strong>
+      if answers.outcome == :sound and answers.most_fish is some(most) {
         spare = most - state.current.stock.fish
         <p>
           <span>
@@ -104,15 +106,15 @@ pub view Status() {
               "It's stocked to capacity."
             }
           </span>
-          if state.outlook is :planned(plan) { <Ahead plan={plan}/> }
+          if answers.outlook is :planned(plan) { <Ahead plan={plan}/> }
         </p>
       }
       <ul>
         for at, problem in wording.problems(state.current) key at { <li>{problem}</li> }
       </ul>
     </div>
-    if state.outcome == :stopped {
-      <button class="small" on.click={state.set_levels()}>"Mend the levels"</button>
+    if answers.outcome == :stopped {
+      <button class="small" on.click={part_edits.set_levels()}>"Mend the levels"</button>
     }
   </div>
 }

@@ -5,6 +5,7 @@ import widgets/shortcuts { Command }
 import ../rules/samples { Sample }
 import ../sharing
 import ../state
+import ../state/replacing
 import ./about { About }
 
 pub type Shortcut = undo | redo
@@ -16,8 +17,8 @@ pub const commands: List<Command<Shortcut>> = [
 
 pub fn run(shortcut: Shortcut) {
   match shortcut {
-    :undo => state.undo_change()
-    :redo => state.redo_change()
+    :undo => state.undo()
+    :redo => state.redo()
   }
 }
 
@@ -29,7 +30,7 @@ pub view Toolbar() {
       class="ghost icon"
       aria-label="Undo"
       data-tip="Undo"
-      disabled={not state.history.can_undo()}
+      disabled={not state.can_undo}
       on.click={run(:undo)}
     >
       <Icon name={icons.undo_2}/>
@@ -38,7 +39,7 @@ pub view Toolbar() {
       class="ghost icon"
       aria-label="Redo"
       data-tip="Redo"
-      disabled={not state.history.can_redo()}
+      disabled={not state.can_redo}
       on.click={run(:redo)}
     >
       <Icon name={icons.redo_2}/>
@@ -68,7 +69,7 @@ view SampleMenu() {
   <menus.Menu>
     view label() { "Sample loops" <Icon name={icons.chevron_down}/> }
     for sample in Sample.all {
-      <menus.MenuItem aria-label={sample.title} on.click={state.open(sample.design())}>
+      <menus.MenuItem aria-label={sample.title} on.click={replacing.open(sample.design())}>
         <span class="sample">
           <strong>{sample.title}</strong><small class="muted">{sample.summary}</small>
         </span>
