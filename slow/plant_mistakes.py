@@ -194,7 +194,7 @@ MISTAKES = [
     ("the scale moves during a drag", "drawing/side_view.stet",
      "Scale.fitting(state.at_rest.parts)", "Scale.fitting(state.current.parts)",
      test("drawing.tests", "the scale holds still")),
-    ("a window of 900 pixels can't move a part", "drawing/side_view.stet",
+    ("a window of 900 pixels can't move a part", "drawing/zooming.stet",
      "viewport.width < narrowest_desk", "viewport.width <= narrowest_desk",
      test("drawing.tests", "from 900 pixels")),
 

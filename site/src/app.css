@@ -29,7 +29,8 @@ main { display: grid; grid-template-columns: minmax(0, 1fr) }
 aside { padding: 8px 16px 24px; background: var(--card) }
 .form { display: grid; grid-template-columns: minmax(0, 1fr); gap: 18px; padding-top: 14px }
 
-/* On a wide screen the controls scroll by themselves, so the drawing stays in sight. */
+/* On a wide screen the controls scroll by themselves, so the drawing stays in sight. The width has
+   to match narrowest_desk in drawing/zooming.stet. */
 @media screen and (min-width: 900px) {
   .masthead { position: sticky; top: 0; z-index: 5; height: 52px }
   main { grid-template: auto 1fr / 350px minmax(0, 1fr) }

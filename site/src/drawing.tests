@@ -193,3 +193,13 @@ test "from 900 pixels, a mouse still drags a part up or down" {
   drag_part(tab, "Round tank", 0.0, 29.0 * tab.bounding_box(css("#side-view")).width / 1040.0)
   expect drawn_levels(tab)[0] == "4 at 1.00 m"
 }
+
+test "the style sheets go to one column at the same width as the picture does" {
+  (width, is_narrow) = each((899, true), (900, false))
+  tab = open_window(width)
+  expect tab.is_visible("Drag the picture sideways to follow the loop.") == is_narrow
+  expect (tab.bounding_box(css(".overview")).x == 0.0) == is_narrow
+
+  // The report's margins widen along with the picture's.
+  expect tab.bounding_box(css(".tables")).x == tab.bounding_box(css(".hall")).x
+}

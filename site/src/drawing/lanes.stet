@@ -6,9 +6,7 @@ import ../rules/water { Substance }
 import ../state
 import ../state/answers
 import ../views/numbers { milligrams }
-import ./layout { Frame, left_margin, width }
-
-pub const lane_height = 44
+import ./layout { Frame, lane_height, left_margin, width }
 
 const tallest = 24
 

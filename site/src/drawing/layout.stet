@@ -1,12 +1,18 @@
 // Where things go in the side view. Heights are to scale, but widths and depths aren't.
 import ../rules/design { station_of }
 import ../rules/parts { Hundredths, Part, WaterLevel }
+import ../rules/water { Substance }
 
 pub const width = 1040
 pub const left_margin = 84
 pub const scene_height = 280
 pub const vessel_depth = 58
 pub const cone_depth = 24
+
+// Under the scene come the parts' captions, and then a lane for each substance.
+pub const lanes_top = scene_height + 44
+pub const lane_height = 44
+pub const picture_height = lanes_top + Substance.all.size * lane_height
 
 const top_margin = 42
 const level_room = 168

@@ -55,7 +55,3 @@
 .lifted { --line: 5px solid #e08a1e }
 .stopped { --line: 5px solid var(--bad) }
 .limit { --line: 1px dashed var(--foreground) }
-
-/* On a phone, the frame is as high as the zoomed picture, and a finger can scroll the page past it. */
-:global(.tall .zoomable-frame) { height: 457px }
-:global(.sideways .zoomable-frame) { touch-action: pan-y }

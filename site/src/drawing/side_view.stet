@@ -1,111 +1,44 @@
 // The side view of the loop.
-import page
-import viewport
-import extra/sortable/dragging
-import extra/zoomable { Zoom, Zoomable }
 import ../rules/limits { room_for }
 import ../rules/parts { Part }
 import ../rules/treatment { per_milligram }
 import ../rules/water { Substance }
 import ../state
 import ../state/answers
-import ../state/held_part
-import ../state/part_edits
 import ../state/selection
 import ../views/numbers { meters }
-import ./lanes { Lane, lane_height }
-import ./layout { Frame, Scale, cone_depth, scene_height, vessel_depth, width }
+import ./lanes { Lane }
+import ./layout {
+  Frame, Scale, cone_depth, lane_height, lanes_top, picture_height, scene_height, vessel_depth, width,
+}
+import ./lifting { lifter }
 import ./pipes { Pipes }
 import ./vessels { Paints, Vessel }
+import ./zooming { ZoomFrame }
 
-// Where a part and the pointer were when a drag began.
-data Grip { id: u8 = 0, level: Int = 0, y: F64 = 0.0 }
-
-const lanes_top = scene_height + 44
-const height = lanes_top + Substance.all.size * lane_height
-
-// Under this width, the page is one column, and the picture takes all of it but the margins.
-const narrowest_desk = 900
-const page_margins = 34
-
-// The picture's smallest words are 10 pixels high when it's this wide.
-const readable_width = 950
-
-// How far the picture starts zoomed in, so that its words can be read on a phone.
-fn opening_scale(window: Int) -> F64 {
-  if window >= narrowest_desk { return 1.0 }
-  F64(readable_width) / F64(max(window - page_margins, readable_width / 4))
-}
+live is_running = answers.load is not none
 
 pub view SideView(on.pick) {
-  live is_narrow = viewport.width < narrowest_desk
-  live opening = opening_scale(viewport.width)
-  var zoom = at_the_tanks(@opening)
-
-  task fit_the_window {
-    restart on @opening
-
-    @zoom = at_the_tanks(@opening)
-  }
-
   live parts = state.current.parts
 
   // The scale holds still during a drag, so that the part stays under the pointer.
   live scale = Scale.fitting(state.at_rest.parts)
   live frames = layout.frames(@parts, @scale)
-  live is_running = answers.load is not none
-  var grip = Grip {}
-  live drag = dragging.drag<u8>(
-    on.lift: follow(),
-    on.follow: follow(),
-    on.drop: put_down(),
-    on.cancel: _ = held_part.release(),
-  )
+  live lift = lifter(@scale)
 
-  task cancel_on_escape {
-    run while @drag.is_lifted
-
-    await Window.wait_for_key("Escape")
-    _ = held_part.release()
-    @drag.stop()
-  }
-
-  fn pick(id: u8) {
-    selection.select(id)
+  fn pick(part: Part) {
+    selection.select(part.id)
     on.pick()
   }
 
   // A finger is left to scroll the page, and to pan and zoom the picture. So is a mouse in a narrow
   // window, where the picture has to be dragged to be seen.
-  fn grab(part: Part, event: PointerEvent) {
-    if event.touch or @is_narrow or not @drag.begin(part.id, event.handle) { return }
-    pick(part.id)
-    event.stop_propagation()
-    @grip = Grip { id: part.id, level: part.level.units, y: event.client_y }
+  fn press(part: Part, event: PointerEvent) {
+    if not event.touch and not zooming.is_narrow and @lift.grab(part, event) { pick(part) }
   }
 
-  fn follow() {
-    picture = page.rect("#side-view") else return
-    raised = (@grip.y - @drag.pointer.y) * F64(width) / picture.width
-    held_part.move_to(
-      @grip.id,
-      @scale.raise(@grip.level, raised.round().to_int_clamped(-height, height)),
-    )
-  }
-
-  fn put_down() {
-    (id, level) = held_part.release() else return
-    part_edits.change(id, it => it.level = level)
-  }
-
-  <Zoomable
-    label="Side view of the loop"
-    most={4.0}
-    zoom={edit @zoom}
-    class.tall={@is_narrow}
-    class.sideways={1.0 < @zoom.scale <= @opening}
-  >
-    <svg id="side-view" class="side-view" viewBox="0 0 {width} {height}">
+  <ZoomFrame>
+    <svg id="side-view" class="side-view" viewBox="0 0 {width} {picture_height}">
       <Paints/>
       <Hall scale={@scale}/>
       for at, part in @parts {
@@ -113,55 +46,42 @@ pub view SideView(on.pick) {
       }
       <Pipes parts={@parts} frames={@frames} legs={answers.profile.legs} is_running={@is_running}/>
       for at, part in @parts {
-        // The list of parts does the same job for the keyboard.
-        <g
-          role="presentation"
-          class="stage"
-          class.movable={not @is_narrow}
-          class.selected={part.id == selection.part.id}
-          on.pointerdown={grab(part, event)}
-          on.click={pick(part.id)}
-        >
-          <rect
-            class="column"
-            x={@frames[at].left - 14}
-            width={@frames[at].width + 28}
-            height={lanes_top}
-          />
-          <Vessel
-            part={part}
-            frame={@frames[at]}
-            murk={murk_at(at)}
-            fish={fish_to_draw()}
-            is_running={@is_running}
-          />
-          if not part.is_on { <OffTag frame={@frames[at]}/> }
-          <Caption part={part} x={@frames[at].middle()}/>
-          if answers.bottleneck is some(cap) and cap.cause.part() == at {
-            <CapTag x={@frames[at].middle()}/>
-          }
-        </g>
+        <Stage part={part} at={at} frame={@frames[at]} on.pointerdown={press(part, event)} on.click={pick(part)}/>
       }
-      <g class="again">
-        <Vessel
-          part={@parts[0]}
-          frame={@frames[@parts.size]}
-          murk={murk_at(0)}
-          fish={0}
-          is_running={@is_running}
-        />
-      </g>
-      <text class="note" x={width - 8} y={scene_height + 18} text-anchor="end">"Back to"</text>
-      <text class="note" x={width - 8} y={scene_height + 34} text-anchor="end">"the tanks"</text>
+      <TanksAgain tanks={@parts[0]} frame={@frames[@parts.size]}/>
       for at, substance in Substance.all key at {
         <Lane substance={substance} frames={@frames} top={lanes_top + at * lane_height}/>
       }
     </svg>
-  </Zoomable>
-  <Key is_cut_off={@is_narrow}/>
+  </ZoomFrame>
+  <Key is_cut_off={zooming.is_narrow}/>
 }
 
-fn at_the_tanks(scale: F64) -> Zoom { Zoom(scale: scale, x: 0.5 / scale) }
+// One part's column, to click or drag. The list of parts does the same job for the keyboard.
+view Stage(part: Part, at: Size, frame: Frame, ...g) {
+  <g
+    role="presentation"
+    class="stage"
+    class.movable={not zooming.is_narrow}
+    class.selected={part.id == selection.part.id}
+    ...
+  >
+    <rect class="column" x={frame.left - 14} width={frame.width + 28} height={lanes_top}/>
+    <Vessel part={part} frame={frame} murk={murk_at(at)} fish={fish_to_draw()} is_running={@is_running}/>
+    if not part.is_on { <OffTag frame={frame}/> }
+    <Caption part={part} x={frame.middle()}/>
+    if answers.bottleneck is some(found) and found.cause.part() == at { <CapTag x={frame.middle()}/> }
+  </g>
+}
+
+// The loop is laid flat, so it ends with a faint copy of the tanks.
+view TanksAgain(tanks: Part, frame: Frame) {
+  <g class="again">
+    <Vessel part={tanks} frame={frame} murk={murk_at(0)} fish={0} is_running={@is_running}/>
+  </g>
+  <text class="note" x={width - 8} y={scene_height + 18} text-anchor="end">"Back to"</text>
+  <text class="note" x={width - 8} y={scene_height + 34} text-anchor="end">"the tanks"</text>
+}
 
 view Key(is_cut_off: Bool) {
   <p class="key muted">
