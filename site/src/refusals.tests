@@ -118,6 +118,17 @@ test "a refusal is reported by the time that any click has taken it off the scre
   expect notices(tab) == ["{name} must use a point for decimals. The page is {figure}."]
 }
 
+test "a refusal doesn't pass to the row that takes its row's place" {
+  tab = open_tab("/")
+  tab.click("Stock")
+  for from in ["6", "7"] { add_feed_row(tab, from, "0.9") }
+
+  enter(tab, "Row 1, daily feed %", "1,5")
+  tab.click("Remove row 1")
+  expect tab.value("Row 1, daily feed %") == "0.90" and tab.count(css(".misfit")) == 0
+  expect notices(tab) == [refusal("Row 1, daily feed", "0.90")]
+}
+
 test "a refusal that's still on the screen, or has been put right, needs no notice" {
   tab = open_tab("/")
   tab.click("Limits")

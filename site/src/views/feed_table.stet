@@ -10,7 +10,9 @@ pub view FeedTable(rows: [FeedRow]) {
     <div class="line muted" aria-hidden="true">
       <small>"From this weight"</small><small>"Daily feed"</small>
     </div>
-    // A row keeps its place as it's edited, so the focus stays where it is.
+    // Rows are known by their place, so that the focus stays where it is as a weight is edited. But
+    // a removal moves other rows into those places, so they all start over when their number
+    // changes. Otherwise a refused entry would stay behind, in the row that took its place.
     for at, row in rows key at { <Row key={rows.size} rows={rows} at={at} row={row}/> }
     if rows.size < max_feed_rows {
       <NewRow rows={rows}/>

@@ -13,7 +13,8 @@ import ./wording
 pub view Summary() {
   <dl class="summary">
     <Capacity/>
-    <Feeding/>
+    <FeedCap/>
+    <Culprit/>
     <Circulation/>
   </dl>
 }
@@ -36,42 +37,34 @@ view Capacity() {
   <Figure id="capacity" title="Capacity" amount={amount} note={note}/>
 }
 
-view Feeding() {
+view FeedCap() {
   stock = state.current.stock
   eaten = stock.feed_for(stock.fish)
+  cap = answers.bottleneck?.feed
+  amount = match cap {
+    some(grams) => "{kilograms(grams)} a day"
+    none if answers.load is none => "0 g a day"
+    none => "No cap"
+  }
 
   // Rounding mustn't hide that the fish eat more than the cap.
-  is_just_over = answers.bottleneck is some(most)
-    and eaten > most.feed
-    and kilograms(eaten) == kilograms(most.feed)
-  amount = if is_just_over { to_the_gram(eaten) } else { kilograms(eaten) }
-  fed = "Your fish eat {amount} a day."
+  is_just_over = cap is some(most) and eaten > most and kilograms(eaten) == kilograms(most)
+  fed = if is_just_over { to_the_gram(eaten) } else { kilograms(eaten) }
 
-  if answers.bottleneck is some(cap) {
-    <Figure id="feed-cap" title="Feed cap" amount="{kilograms(cap.feed)} a day" note={fed}/>
-    <Figure
-      id="culprit"
-      title="Feeding is capped by"
-      amount={wording.culprit(state.current, cap.cause)}
-      note="The {cap.limit.title.lower_ascii()} limit goes first. {wording.reason(cap.cause)}"
-    />
-  } else if answers.load is none {
-    <Figure id="feed-cap" title="Feed cap" amount="0 g a day" note={fed}/>
-    <Figure
-      id="culprit"
-      title="Feeding is capped by"
-      amount="No flow"
-      note="The water has to go round first."
-    />
-  } else {
-    <Figure id="feed-cap" title="Feed cap" amount="No cap" note={fed}/>
-    <Figure
-      id="culprit"
-      title="Feeding is capped by"
-      amount="Nothing"
-      note="No amount of feed breaks a limit."
-    />
+  <Figure id="feed-cap" title="Feed cap" amount={amount} note="Your fish eat {fed} a day."/>
+}
+
+view Culprit() {
+  (name, note) = match answers.bottleneck {
+    some(found) => (
+      wording.culprit(state.current, found.cause),
+      "The {found.limit.title.lower_ascii()} limit goes first. {wording.reason(found.cause)}",
+    )
+    none if answers.load is none => ("No flow", "The water has to go round first.")
+    none => ("Nothing", "No amount of feed breaks a limit.")
   }
+
+  <Figure id="culprit" title="Feeding is capped by" amount={name} note={note}/>
 }
 
 view Circulation() {
