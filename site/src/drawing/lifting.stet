@@ -11,6 +11,7 @@ data Grip { id: u8 = 0, level: Int = 0, y: F64 = 0.0 }
 
 pub helper lifter(scale: Scale) {
   var grip = Grip {}
+
   live drag = dragging.drag<u8>(
     on.lift: follow(),
     on.follow: follow(),

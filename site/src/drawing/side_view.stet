@@ -9,7 +9,8 @@ import ../state/selection
 import ../views/numbers { meters }
 import ./lanes { Lane }
 import ./layout {
-  Frame, Scale, cone_depth, lane_height, lanes_top, picture_height, scene_height, vessel_depth, width,
+  Frame, Scale, cone_depth, lane_height, lanes_top, picture_height, scene_height, vessel_depth,
+  width,
 }
 import ./lifting { lifter }
 import ./pipes { Pipes }
@@ -46,7 +47,13 @@ pub view SideView(on.pick) {
       }
       <Pipes parts={@parts} frames={@frames} legs={answers.profile.legs} is_running={@is_running}/>
       for at, part in @parts {
-        <Stage part={part} at={at} frame={@frames[at]} on.pointerdown={press(part, event)} on.click={pick(part)}/>
+        <Stage
+          part={part}
+          at={at}
+          frame={@frames[at]}
+          on.pointerdown={press(part, event)}
+          on.click={pick(part)}
+        />
       }
       <TanksAgain tanks={@parts[0]} frame={@frames[@parts.size]}/>
       for at, substance in Substance.all key at {
@@ -67,10 +74,18 @@ view Stage(part: Part, at: Size, frame: Frame, ...g) {
     ...
   >
     <rect class="column" x={frame.left - 14} width={frame.width + 28} height={lanes_top}/>
-    <Vessel part={part} frame={frame} murk={murk_at(at)} fish={fish_to_draw()} is_running={@is_running}/>
+    <Vessel
+      part={part}
+      frame={frame}
+      murk={murk_at(at)}
+      fish={fish_to_draw()}
+      is_running={@is_running}
+    />
     if not part.is_on { <OffTag frame={frame}/> }
     <Caption part={part} x={frame.middle()}/>
-    if answers.bottleneck is some(found) and found.cause.part() == at { <CapTag x={frame.middle()}/> }
+    if answers.bottleneck is some(found) and found.cause.part() == at {
+      <CapTag x={frame.middle()}/>
+    }
   </g>
 }
 
